@@ -1,0 +1,3 @@
+# Lion Dance on Poles
+
+A timing game for the terminal, in which each hand dances one half of a lion.

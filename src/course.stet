@@ -1,0 +1,61 @@
+// A course is a row of evenly spaced slots. Most hold a pole, and an empty one makes a wide gap.
+import random
+
+// In steps above the lowest pole.
+pub type Height = Int where 0 <= it <= 4
+
+// The lettuce is a wide gap away from the last pole.
+const slots_to_lettuce = 2
+
+pub type Course { pub readonly slots: List<Height?> }
+  // Each dancer has a pole to start on, and the course ends with one.
+  claim @slots.size >= 2 and @slots[0] is not none and @slots[1] is not none
+  claim @slots[@slots.size - 1] is not none
+  // No gap is wider than one empty slot.
+  claim every i in 1..@slots.size { @slots[i - 1] is not none or @slots[i] is not none }
+
+// Returns the two poles that the lion starts on.
+pub fn Course.new() -> Course { Course { slots: [0, 0] } }
+
+pub fn Course.add_pole(edit self, height: Height, is_wide_gap: Bool) {
+  if is_wide_gap { @slots += [none, height] } else { @slots.push(height) }
+}
+
+pub fn Course.height_at(self, slot: Int) -> Height? { try @slots.get(slot) }
+
+pub fn Course.has_pole(self, slot: Int) -> Bool { @height_at(slot) is not none }
+
+pub fn Course.last_pole(self) -> Int { @slots.size - 1 }
+
+pub fn Course.lettuce(self) -> Int { @last_pole() + slots_to_lettuce }
+
+// Courses get longer and have more wide gaps up to this level.
+pub const top_level = 8
+
+pub type Level = Int where 1 <= it <= top_level
+
+// The first leaps are always short, so that the player can find the beat.
+const warm_up_leaps = 3
+
+pub fn lay_out(edit rng: random.Rng, level: Level) -> Course {
+  var course = Course.new(), height: Height = 0, short_in_a_row = 0
+  for leap in 0..10 + 4 * level {
+    is_wide_gap = leap >= warm_up_leaps and picks_wide_gap(edit rng, level, short_in_a_row)
+    short_in_a_row = if is_wide_gap { 0 } else { short_in_a_row + 1 }
+    height = next_height(edit rng, height)
+    course.add_pole(height, is_wide_gap)
+  }
+
+  course
+}
+
+// Early levels leave room to recover after a wide gap, and no level goes long without one.
+fn picks_wide_gap(edit rng: random.Rng, level: Level, short_in_a_row: Int) -> Bool {
+  if short_in_a_row < 3 - level { return false }
+  short_in_a_row >= 5 or rng.below(100) < 26 + 3 * level
+}
+
+fn next_height(edit rng: random.Rng, height: Height) -> Height {
+  change = rng.between(-2, 2)
+  Height.of(height + change) else Height.of(height - change) else height
+}

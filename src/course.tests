@@ -1,0 +1,35 @@
+import ./helpers { course_of }
+
+fn laid_out(seed: Int, level: Level) -> Course {
+  var rng = random.new(seed)
+  lay_out(edit rng, level)
+}
+
+// Returns a | for each pole and a space for each empty slot.
+fn Course.sketch(self) -> Text {
+  @slots.map(slot => if slot is none { " " } else { "|" }).join("")
+}
+
+expect course_of("-=-").sketch() == "||| ||"
+
+test "the lettuce hangs beyond the last pole" {
+  course = course_of("-=")
+  expect course.last_pole() == 4 and course.lettuce() == 6
+  slot = each(-1..8)
+  expect course.has_pole(slot) == [0, 1, 2, 4].has(slot)
+}
+
+test "every course starts gently, and has wide gaps" (seed: Int, level: Level) {
+  sketch = laid_out(seed, level).sketch()
+  expect sketch.starts_with("|||||") and sketch.contains(" ")
+  expect sketch.count("|") == 12 + 4 * level
+}
+
+test "wide gaps don't follow each other in the first two levels" (seed: Int) {
+  expect not laid_out(seed, each(1, 2)).sketch().contains(" | ")
+}
+
+test "a seed repeats its course, and another seed gives another" {
+  expect laid_out(1, 3).slots == laid_out(1, 3).slots
+  expect laid_out(1, 3).slots != laid_out(2, 3).slots
+}
