@@ -1,0 +1,86 @@
+// One half of the lion. Time is counted in ticks, and distance in units. A dancer in the air covers
+// one unit in a tick and one slot in a beat, so a tap on the beat lands on the beat.
+
+pub const ticks_per_beat = 100
+pub const units_per_slot = ticks_per_beat
+
+// A tap this close to landing is kept for the next leap. Without that, a player who taps on every
+// beat would lose each tap that came a little early.
+pub const early_tap_ticks = ticks_per_beat / 2
+
+pub table Leap | slots: Int {
+  short        | 1
+  long         | 2
+}
+
+pub fn Leap.ticks(self) -> Int { @slots * ticks_per_beat }
+
+// `age` is the ticks since the tap.
+pub data EarlyTap { leap: Leap, age: Int }
+
+pub type Dancer {
+  // The slot that the dancer stands on, or will land on.
+  pub readonly slot: Int,
+  // The leap that leads there.
+  pub readonly leap: Leap = :short,
+  pub readonly ticks_to_land: Int = 0,
+  pub readonly early_tap: EarlyTap? = none,
+  // A leap from an early tap starts this many units behind, and makes them up in the air.
+  pub readonly lag: Int = 0,
+}
+  claim 0 <= @lag <= @ticks_to_land and @lag + @ticks_to_land <= @leap.ticks()
+  claim if @early_tap is some(tap) { 0 <= tap.age and tap.age + @ticks_to_land <= early_tap_ticks }
+
+pub fn Dancer.new(slot: Int) -> Dancer { Dancer { slot } }
+
+pub fn Dancer.is_airborne(self) -> Bool { @ticks_to_land > 0 }
+
+pub fn Dancer.units_to_go(self) -> Int { @ticks_to_land + @lag }
+
+pub fn Dancer.position(self) -> Int { @slot * units_per_slot - @units_to_go() }
+
+// Says whether a tap would count now.
+pub fn Dancer.is_ready(self) -> Bool { @ticks_to_land <= early_tap_ticks and @early_tap is none }
+
+pub fn Dancer.tap(edit self, leap: Leap) {
+  // A dancer who is standing takes off at once.
+  claim if (old self).is_ready() and old @ticks_to_land == 0 {
+    @slot == old @slot + leap.slots and @ticks_to_land == leap.ticks()
+  }
+
+  // One who is about to land keeps the tap.
+  claim if (old self).is_ready() and old @ticks_to_land > 0 {
+    @early_tap == EarlyTap { leap, age: 0 }
+  }
+
+  claim @position() == (old self).position()
+
+  if not @is_ready() { return }
+  @early_tap = EarlyTap { leap, age: 0 }
+  @take_off()
+}
+
+// Starts the leap that was tapped for, once the dancer is standing.
+pub fn Dancer.take_off(edit self) {
+  // The leap lands just as long after its tap as any other does.
+  claim if old @ticks_to_land == 0 and old @early_tap is some(tap) {
+    @slot == old @slot + tap.leap.slots and tap.age + @ticks_to_land == tap.leap.ticks()
+  }
+
+  if @is_airborne() { return }
+  EarlyTap { leap, age } = @early_tap else return
+  self = Dancer { slot: @slot + leap.slots, leap, ticks_to_land: leap.ticks() - age, lag: age }
+}
+
+// Moves on by one tick, and returns the leap that has just landed, if any.
+pub fn Dancer.fly(edit self) -> Leap? {
+  // A leap carries on to its slot with no more input.
+  claim @slot == old @slot and @ticks_to_land == max(old @ticks_to_land - 1, 0)
+  claim (result is not none) == (old @ticks_to_land == 1)
+
+  if not @is_airborne() { return none }
+  @ticks_to_land -= 1
+  if @lag > 0 { @lag -= 1 }
+  if edit @early_tap is some(tap) { tap.age += 1 }
+  if @is_airborne() { none } else { @leap }
+}
