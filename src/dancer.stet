@@ -20,7 +20,7 @@ pub data EarlyTap { leap: Leap, age: Int }
 
 pub type Dancer {
   // The slot that the dancer stands on, or will land on.
-  pub readonly slot: Int,
+  pub readonly slot: Size,
   // The leap that leads there.
   pub readonly leap: Leap = :short,
   pub readonly ticks_to_land: Int = 0,
@@ -31,7 +31,7 @@ pub type Dancer {
   claim 0 <= @lag <= @ticks_to_land and @lag + @ticks_to_land <= @leap.ticks()
   claim if @early_tap is some(tap) { 0 <= tap.age and tap.age + @ticks_to_land <= early_tap_ticks }
 
-pub fn Dancer.new(slot: Int) -> Dancer { Dancer { slot } }
+pub fn Dancer.new(slot: Size) -> Dancer { Dancer { slot } }
 
 pub fn Dancer.is_airborne(self) -> Bool { @ticks_to_land > 0 }
 

@@ -1,0 +1,144 @@
+// Two dancers in one costume, on a course. This module decides every tear, fall and win.
+import ./course { Course }
+import ./dancer { Dancer, Leap, ticks_per_beat, units_per_slot }
+
+pub type Half = head | tail
+
+// `tripped` is a fall in which the tail ran into the head.
+pub type Outcome = torn | missed_pole(Half) | tripped | won
+
+// These are distances from the tail to the head. The lion can stand one or two slots long, and has
+// half a slot to spare either way, which is half a beat between the hands.
+const tripping_span = units_per_slot / 2
+const slack_span = units_per_slot
+const tearing_span = units_per_slot * 5 / 2
+
+// A percentage of what the cloth can take.
+pub type Strain = Int where 0 <= it <= 100
+
+pub const tearing_strain = 100
+
+fn strain_at(span: Int) -> Strain {
+  claim (result == tearing_strain) == (span >= tearing_span)
+
+  (span.clamp(slack_span, tearing_span) - slack_span) * tearing_strain / (tearing_span - slack_span)
+}
+
+pub type Lion {
+  pub readonly course: Course,
+  pub readonly head: Dancer,
+  pub readonly tail: Dancer,
+  // This is none while the dance goes on.
+  pub readonly outcome: Outcome? = none,
+}
+  // The lion's fate always follows from where its dancers are.
+  claim @outcome == judge(@course, @head, @tail)
+
+pub fn Lion.new(take course: Course) -> Lion {
+  claim result.outcome is none
+
+  Lion { course, head: Dancer.new(1), tail: Dancer.new(0) }
+}
+
+pub fn Lion.dancer(self, half: Half) -> Dancer {
+  match half {
+    :head => @head
+    :tail => @tail
+  }
+}
+
+pub fn Lion.span(self) -> Int { @head.position() - @tail.position() }
+
+pub fn Lion.strain(self) -> Strain {
+  claim (result == tearing_strain) == (@outcome == :torn)
+
+  strain_at(@span())
+}
+
+fn judge(course: Course, head: Dancer, tail: Dancer) -> Outcome? {
+  span = head.position() - tail.position()
+  if strain_at(span) == tearing_strain { return :torn }
+  if span < tripping_span { return :tripped }
+
+  // The head can hang from the lettuce while the tail comes down.
+  has_lettuce = head.slot == course.lettuce() and not head.is_airborne()
+  if has_missed(course, head) and not has_lettuce { return :missed_pole(:head) }
+  if has_missed(course, tail) { return :missed_pole(:tail) }
+  if has_lettuce and not tail.is_airborne() { :won } else { none }
+}
+
+fn has_missed(course: Course, dancer: Dancer) -> Bool {
+  not dancer.is_airborne() and not course.has_pole(dancer.slot)
+}
+
+pub fn Lion.tap(edit self, half: Half, leap: Leap) {
+  claim if old @outcome is not none { identical(self, old self) }
+
+  if @outcome is not none { return }
+  match half {
+    // There's nowhere to go from the lettuce, so an eager tap doesn't throw the win away.
+    :head => if @head.slot != @course.lettuce() { @head.tap(leap) }
+    :tail => @tail.tap(leap)
+  }
+
+  @outcome = judge(@course, @head, @tail)
+}
+
+// Moves on by one tick, and returns the leaps that the head and the tail have just landed safely.
+pub fn Lion.tick(edit self) -> [Leap?; 2] {
+  claim if old @outcome is not none { identical(self, old self) }
+
+  if @outcome is not none { return [none, none] }
+  landings = [@head.fly(), @tail.fly()]
+
+  // This comes before the next take-off, so that nobody leaps from thin air.
+  @outcome = judge(@course, @head, @tail)
+  if @outcome is some(outcome) {
+    return if outcome is :won { landings } else { [none, none] }
+  }
+
+  @head.take_off()
+  @tail.take_off()
+  landings
+}
+
+// When the head lands a long leap with the cloth whole, the tail has already left every pole behind
+// the one that the head leapt from.
+pub proof fn tail_cannot_wait(lion: Lion) {
+  require lion.outcome != :torn
+  require lion.head.leap is :long and not lion.head.is_airborne()
+
+  claim lion.tail.slot >= lion.head.slot - Leap.long.slots
+}
+
+// Nobody stands on thin air while the dance goes on, and it's won only from the last pole.
+pub proof fn feet_are_on_poles(lion: Lion) {
+  claim if lion.outcome is none and not lion.tail.is_airborne() {
+    lion.course.has_pole(lion.tail.slot)
+  }
+
+  claim if lion.outcome is none and not lion.head.is_airborne() {
+    lion.course.has_pole(lion.head.slot) or lion.head.slot == lion.course.lettuce()
+  }
+
+  claim if lion.outcome == :won {
+    lion.head.slot == lion.course.lettuce() and lion.tail.slot == lion.course.last_pole()
+  }
+}
+
+// Two taps in one tick do to each dancer just what that dancer's tap would do alone, in either
+// order.
+pub fn both_taps_count(lion: Lion, head_leap: Leap, tail_leap: Leap) -> Bool {
+  require lion.outcome is none and lion.head.slot != lion.course.lettuce()
+  claim result
+
+  var head = lion.head, tail = lion.tail, head_first = lion, tail_first = lion
+  head.tap(head_leap)
+  tail.tap(tail_leap)
+  head_first.tap(:head, head_leap)
+  head_first.tap(:tail, tail_leap)
+  tail_first.tap(:tail, tail_leap)
+  tail_first.tap(:head, head_leap)
+  (head_first.head, head_first.tail) == (head, tail)
+    and (tail_first.head, tail_first.tail) == (head, tail)
+}
