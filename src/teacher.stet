@@ -1,0 +1,58 @@
+// A dancer who makes no mistakes. It's the proof that every course can be crossed.
+import ./course { Course }
+import ./dancer { Dancer, Leap, units_per_slot }
+import ./lion { Half, Lion }
+
+// Returns the leap from this pole to the next one, or to the lettuce.
+pub fn leap_from(course: Course, slot: Int) -> Leap {
+  if course.has_pole(slot + 1) { :short } else { :long }
+}
+
+// Whenever both dancers are standing, each leaps to its next pole.
+pub fn lead(edit lion: Lion) {
+  if lion.head.is_airborne() or lion.tail.is_airborne() { return }
+  lion.tap(:head, leap_from(lion.course, lion.head.slot))
+  lion.tap(:tail, leap_from(lion.course, lion.tail.slot))
+}
+
+// Dances the whole course with the same taps and ticks that a player has.
+pub fn cross(take course: Course) -> Lion {
+  claim terminates
+  claim never panics
+  claim result.outcome == :won and result.course.slots == old course.slots
+
+  var lion = Lion.new(course)
+  while lion.outcome is none {
+    invariant lion.course.slots == old course.slots and is_in_step(lion)
+    decreases 2 * lion.course.lettuce() * units_per_slot
+      - lion.head.position()
+      - lion.tail.position()
+
+    dance_one_tick(edit lion)
+  }
+
+  lion
+}
+
+fn dance_one_tick(edit lion: Lion) {
+  proved require is_in_step(lion) and lion.outcome is none
+  claim never panics
+  claim is_in_step(lion) and identical(lion.course, old lion.course)
+  claim lion.head.position() + lion.tail.position()
+    > (old lion).head.position() + (old lion).tail.position()
+
+  lead(edit lion)
+  prove is_in_step(lion) and (lion.head.is_airborne() or lion.tail.is_airborne())
+  _ = lion.tick()
+}
+
+// The dancers are bound for neighboring poles, and are from one to two slots apart.
+spec fn is_in_step(lion: Lion) -> Bool {
+  lion.course.has_pole(lion.tail.slot)
+    and lion.head.slot == lion.tail.slot + leap_from(lion.course, lion.tail.slot).slots
+    and units_per_slot <= lion.span() <= 2 * units_per_slot
+    and is_unhurried(lion.head)
+    and is_unhurried(lion.tail)
+}
+
+spec fn is_unhurried(dancer: Dancer) -> Bool { dancer.early_tap is none and dancer.lag == 0 }
