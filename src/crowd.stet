@@ -1,0 +1,61 @@
+// The crowd applauds each landing that falls on a drumbeat. The drum sounds at tick 0, and then
+// once in every `ticks_per_beat`.
+import ./dancer { Leap, ticks_per_beat }
+
+// A landing counts as on the beat if it's no more than this early or late.
+const beat_window_ticks = 18
+
+// A streak ends if nobody lands for this long.
+const patience_ticks = 4 * ticks_per_beat
+
+const landings_per_multiplier = 6
+pub const max_multiplier = 5
+
+pub type Timing = early | on_beat | late
+
+pub fn timing_at(tick: Size) -> Timing {
+  claim (result is :on_beat)
+    == ((tick + beat_window_ticks) % ticks_per_beat <= 2 * beat_window_ticks)
+
+  since_beat = tick % ticks_per_beat
+  if min(since_beat, ticks_per_beat - since_beat) <= beat_window_ticks { return :on_beat }
+  if since_beat < ticks_per_beat / 2 { :late } else { :early }
+}
+
+// A long leap earns more than the two short ones that it could replace.
+table applause_for(leap: Leap) -> Int {
+  :short => 10
+  :long  => 25
+}
+
+pub type Crowd {
+  pub readonly applause: Size,
+  // How many landings in a row were on the beat.
+  pub readonly streak: Size = 0,
+  pub readonly last_landing_tick: Size? = none,
+}
+
+pub fn Crowd.new(applause: Size) -> Crowd { Crowd { applause } }
+
+pub fn Crowd.multiplier(self) -> Int { min(1 + @streak / landings_per_multiplier, max_multiplier) }
+
+// Call this at every tick, with the leaps that landed in it.
+pub fn Crowd.watch(edit self, tick: Size, landings: [Leap?; 2]) {
+  claim @applause >= old @applause
+  claim (@applause > old @applause)
+    == (timing_at(tick) is :on_beat and (landings[0] is not none or landings[1] is not none))
+
+  if @last_landing_tick is some(last) and tick - last > patience_ticks { @streak = 0 }
+  if landings[0] is some(leap) { @see_landing(tick, leap) }
+  if landings[1] is some(leap) { @see_landing(tick, leap) }
+}
+
+fn Crowd.see_landing(edit self, tick: Size, leap: Leap) {
+  @last_landing_tick = tick
+  if timing_at(tick) is :on_beat {
+    @applause += applause_for(leap) * @multiplier()
+    @streak += 1
+  } else {
+    @streak = 0
+  }
+}
