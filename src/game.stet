@@ -1,0 +1,59 @@
+// Leads from one performance to the next. A run is a series of courses, and lasts until a tear or a
+// fall. Before the first run, the teacher gives a demonstration.
+import random
+import ./course { Level, lay_out, top_level }
+import ./dancer { Leap, ticks_per_beat }
+import ./lion { Half }
+import ./performance { Performance }
+
+const demonstration_level = 2
+const demonstration_encore_ticks = 8 * ticks_per_beat
+
+pub type Game {
+  seed: Int,
+  courses_played: Size = 0,
+  best_earlier_run: Size = 0,
+  pub readonly performance: Performance,
+}
+
+pub fn Game.new(seed: Int) -> Game { Game { seed, performance: demonstration(seed, 0s) } }
+
+fn demonstration(seed: Int, now: Duration) -> Performance {
+  var rng = random.new(seed)
+  Performance.new(:teacher, lay_out(edit rng, demonstration_level), demonstration_level, 0, now)
+}
+
+pub fn Game.is_demonstration(self) -> Bool { @performance.performer is :teacher }
+
+// Returns the most applause that any of the player's runs has had, including this one.
+pub fn Game.best(self) -> Size {
+  if @is_demonstration() { 0 } else { max(@best_earlier_run, @performance.crowd.applause) }
+}
+
+pub fn Game.advance_to(edit self, now: Duration) {
+  @performance.advance_to(now)
+  if @is_demonstration() and @performance.ticks_since_end > demonstration_encore_ticks {
+    @performance = demonstration(@seed, now)
+  }
+}
+
+pub fn Game.tap(edit self, half: Half, leap: Leap, now: Duration) {
+  if not @is_demonstration() { @performance.tap(half, leap, now) }
+}
+
+// Starts the next course after a win, or else a new run. It does nothing in the middle of a dance.
+pub fn Game.go_on(edit self, now: Duration) {
+  if @is_demonstration() { return @start_course(level: 1, applause: 0, now: now) }
+  outcome = @performance.lion.outcome else return
+  match outcome {
+    :won => @start_course(min(@performance.level + 1, top_level), @performance.crowd.applause, now)
+    :torn | :tripped | :missed_pole(_) => @start_course(level: 1, applause: 0, now: now)
+  }
+}
+
+fn Game.start_course(edit self, level: Level, applause: Size, now: Duration) {
+  var rng = random.stream(@seed, @courses_played)
+  @courses_played += 1
+  @best_earlier_run = @best()
+  @performance = Performance.new(:player, lay_out(edit rng, level), level, applause, now)
+}

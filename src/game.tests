@@ -1,0 +1,59 @@
+import ./teacher { leap_from }
+
+fn started() -> Game {
+  var game = Game.new(7)
+  game.go_on(0s)
+  game
+}
+
+// Taps with both hands every 15 seconds, which is on the beat at every tempo, until the dance ends.
+fn Game.dance_well(edit self, edit now: Duration) {
+  while @performance.lion.outcome is none {
+    for half in Half.all {
+      @tap(half, leap_from(@performance.lion.course, @performance.lion.dancer(half).slot), now)
+    }
+
+    now += 15s
+    @advance_to(now)
+  }
+}
+
+test "the demonstration ignores taps, repeats, and sets no record" {
+  var game = Game.new(7)
+  game.tap(:tail, :long, 0s)
+  game.advance_to(17s)
+  expect game.performance.lion.outcome == :won and game.best() == 0
+  game.advance_to(30s)
+  expect game.is_demonstration() and game.performance.lion.outcome is none
+}
+
+test "a win leads to a faster course, up to the top level, and keeps the applause" {
+  var game = started(), now = 0s
+  for level in [2, 3, 4, 5, 6, 7, 8, 8] {
+    game.dance_well(edit now)
+    applause = game.performance.crowd.applause
+    game.go_on(now)
+    expect game.performance.level == level and game.performance.crowd.applause == applause
+  }
+
+  expect game.performance.beats_per_minute() == 152
+}
+
+test "a tear or a fall ends the run, and only its record is kept" {
+  var game = started(), now = 0s
+  game.dance_well(edit now)
+  game.go_on(now)
+  applause = game.performance.crowd.applause
+  game.tap(each(Half.all), :long, now)
+  game.advance_to(now + 2s)
+  game.go_on(now + 2s)
+  expect game.performance.level == 1 and game.performance.crowd.applause == 0
+  expect game.best() == applause and applause > 0
+}
+
+test "a dance can't be restarted by accident" {
+  var game = started()
+  game.tap(:head, :short, 0s)
+  game.go_on(1s)
+  expect game.performance.lion.head.slot == 2
+}
