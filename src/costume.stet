@@ -1,0 +1,145 @@
+// Paints the lion. It faces left, so that the head is on the side of the hand that works it.
+import ./lion { Strain, tearing_strain }
+import ./picture { Paint, Picture }
+
+pub type Legs = standing | crouching | leaping
+
+// `x` is the dancer's middle, and `y` is the row below their feet.
+pub data Stance { x: Int, y: Int, legs: Legs }
+
+pub data Pose {
+  head: Stance,
+  tail: Stance,
+  strain: Strain,
+  is_blinking: Bool = false,
+  is_mouth_open: Bool = false,
+  is_wagging: Bool = false,
+}
+
+const fur: Paint = 231
+const trim: Paint = 29
+const cloth_depth = 4
+
+table paint_of(letter: u8) -> Paint? {
+  'Y'  => 220
+  'O'  => 172
+  'R'  => 160
+  'W'  => fur
+  'G'  => trim
+  'K'  => 16
+  'M'  => 52
+  else => none
+}
+
+const crown: [Str] = [
+  "......R......",
+  ".....YRY..WW.",
+  "...WWWWWYWRW.",
+]
+
+const open_eye: [Str] = [
+  "..YYGGGGYYWY.",
+  "RRYGKKWWGYYYW",
+  "RRYGKKWWGYOYW",
+  ".YYYGGGGYOYYW",
+]
+
+const closed_eye: [Str] = [
+  "..YYWWWWYYWY.",
+  "RRYOOOOOOYYYW",
+  "RRYKOOOOKYOYW",
+  ".YYYKKKKYOYYW",
+]
+
+const closed_mouth: [Str] = [
+  "WWWWWWWYYYOW.",
+  ".RRRRRRWYYW..",
+  ".WWWWWWWWW...",
+  "..W.W........",
+]
+
+const open_mouth: [Str] = [
+  "WWWWWWWYYYOW.",
+  "..MMMMMWYYW..",
+  "...MRRRWWW...",
+  ".WWWWWWW.....",
+  ".W.W.........",
+]
+
+table leg_sprite(legs: Legs) -> [Str; 6] {
+  :standing  => [".YYYY.", "YYYYYY", "WW..WW", "YY..YY", "WW..WW", "RR..RR"]
+  :crouching => ["......", ".YYYY.", "YYYYYY", "WW..WW", "YW..WY", "RR..RR"]
+  :leaping   => [".YYYY.", "YYYYYY", "WW..WW", "RY...YW", "R.....R", "......"]
+}
+
+table tail_sprite(is_wagging: Bool) -> [Str; 4] {
+  false => [".WW.", "WRRW", "WRW.", "YY.."]
+  true  => ["....", "..WW", ".WRRW", "YYWW"]
+}
+
+// The cloth goes from gold to red as it stretches.
+pub table cloth_paint(strain: Strain) -> Paint {
+  0..=19   => 220
+  20..=44  => 214
+  45..=69  => 208
+  70..=84  => 202
+  85..=100 => 196
+}
+
+// How far the middle of the cloth hangs below a straight line.
+fn sag(strain: Strain) -> F64 {
+  slack = F64(tearing_strain - strain) / F64(tearing_strain)
+  3.0 * slack * slack
+}
+
+// The row of the cloth's top edge, where it lies on this dancer.
+fn Stance.back(self) -> Int {
+  @y - if @legs is :crouching { 8 } else { 9 }
+}
+
+pub fn paint_lion(edit picture: Picture, pose: Pose) {
+  for stance in [pose.tail, pose.head] {
+    picture.stamp(stance.x - 3, stance.y - 6, leg_sprite(stance.legs), paint_of)
+  }
+
+  paint_cloth(edit picture, pose)
+  picture.stamp(pose.tail.x + 2, pose.tail.back() - 3, tail_sprite(pose.is_wagging), paint_of)
+  paint_head(edit picture, pose)
+}
+
+fn paint_cloth(edit picture: Picture, pose: Pose) {
+  from = pose.head.x + 1
+  to = pose.tail.x - 1
+  for x in from..to {
+    along = F64(x - from) / F64(to - from)
+    drop = F64(pose.tail.back() - pose.head.back()) * along + sag(pose.strain) * arch(along)
+    paint_cloth_strip(edit picture, x, pose.head.back() + pixels(drop), x - from, pose.strain)
+  }
+
+  // The rest lies on the tail dancer's back.
+  for x in to..to + 5 {
+    paint_cloth_strip(edit picture, x, pose.tail.back(), x - from, pose.strain)
+  }
+}
+
+// Paints one column of the cloth, with its share of the green scales and the white fringe.
+fn paint_cloth_strip(edit picture: Picture, x: Int, top: Int, along: Int, strain: Strain) {
+  picture.fill(x, top, 1, cloth_depth - 1, cloth_paint(strain))
+  if along % 4 == 1 { picture.dot(x, top + 1, trim) }
+  picture.dot(x, top + cloth_depth - 1, if along % 4 == 1 { cloth_paint(strain) } else { fur })
+}
+
+fn paint_head(edit picture: Picture, pose: Pose) {
+  left = pose.head.x - 10
+  top = pose.head.back() - 6
+  eye = if pose.is_blinking { closed_eye } else { open_eye }
+  mouth = if pose.is_mouth_open { open_mouth } else { closed_mouth }
+  picture.stamp(left, top, crown, paint_of)
+  picture.stamp(left, top + crown.size, eye, paint_of)
+  picture.stamp(left, top + crown.size + eye.size, mouth, paint_of)
+}
+
+// A parabola that is 0 at 0 and 1, and 1 halfway between.
+pub fn arch(along: F64) -> F64 { 4.0 * along * (1.0 - along) }
+
+pub fn pixels(length: F64) -> Int { length.round().to_int() else panic("a length isn't finite") }
