@@ -6,18 +6,28 @@ import io
 import screen_io { ScreenIo }
 import terminal
 import extra/term_ui as ui
+import ./game { Game }
 import ./view
 
 // Dance both halves of a lion across a course of tall poles.
-data Options is cli.Cli {}
+data Options {
+  seed: Int?,  // lay out the same courses each time
+}
+
+Options is cli.Cli { seed as "--seed N" }
 
 // How long the program has to finish after a signal such as SIGTERM.
 const time_to_stop = 5s
 
+// With `uses_alt`, a tap just after a stray Esc would be read as Alt and a letter, and lost.
+const screen_options = ui.Options { uses_mouse: false, uses_alt: false }
+
 // Takes over the terminal, runs the view until it ends, and then puts the terminal back.
-fn run_on_screen() -> ui.Ending {
+fn run_on_screen(edit game: Game) -> ui.Ending {
   (ending, received) = terminal.full_screen(time_to_stop, screen => with ScreenIo = screen.io() {
-    ui.run_without_undo(view: (edit provider) => with ui.View = edit provider { view.show() })
+    ui.run(edit game, screen_options, (edit draft, edit provider) => with ui.View = edit provider {
+      view.show(edit draft)
+    })
   })
 
   // If a signal stopped the program, it exits by that signal once main has returned.
@@ -26,8 +36,9 @@ fn run_on_screen() -> ui.Ending {
 }
 
 fn main() -> u8 {
-  _ = cli.read<Options>("liondance") catch e { return cli.report(e) }
-  ending = run_on_screen() catch e {
+  options = cli.read<Options>("liondance") catch e { return cli.report(e) }
+  var game = Game.new(options.seed else Random.below(Int.max_value()))
+  ending = run_on_screen(edit game) catch e {
     return io.report(1, "liondance: can't use the terminal: {e}")
   }
 

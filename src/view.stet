@@ -1,8 +1,32 @@
 // What the screen shows, and what each key does.
 import extra/term_ui as ui
+import extra/tui
+import ./game { Game }
+import ./keys
+import ./stage
 
-pub fn show() {
+const frame_interval = 25ms
+
+// This runs again after every key and every frame. Each key is its own event, and is timed when
+// it's read, so two that arrive within one frame both count.
+pub fn show(edit game: Game) {
+  if ui.every("frame", frame_interval) { game.advance_to(ui.elapsed()) }
+  ui.on_event(event => handle(edit game, event))
+
   ui.label("Lion Dance on Poles")
-  if ui.is_pressed(:char('q'), help: "quit") { ui.quit() }
-  ui.key_help()
+  ui.canvas((edit frame) => stage.draw(edit frame, game.performance))
+}
+
+// Returns false if the game has no use for the event.
+fn handle(edit game: Game, event: tui.Event) -> Bool {
+  :key(key, :plain) = event else return false
+  match key {
+    :char('q' | 'Q') => ui.quit()
+    :char(' ') | :enter => game.go_on(ui.elapsed())
+    :char(letter) if keys.move_for(letter) is some((half, leap)) =>
+      game.tap(half, leap, ui.elapsed())
+    else => return false
+  }
+
+  true
 }

@@ -1,0 +1,21 @@
+// The keys that dance. The index fingers make short leaps, and the middle fingers long ones.
+import ./dancer { Leap }
+import ./lion { Half }
+
+pub table key_for(half: Half, leap: Leap) -> Char {
+  :head | :long  => 'd'
+  :head | :short => 'f'
+  :tail | :short => 'j'
+  :tail | :long  => 'k'
+}
+
+// Capitals count too, so that Caps Lock doesn't stop the lion.
+pub fn move_for(key: Char) -> (Half, Leap)? {
+  for half in Half.all {
+    for leap in Leap.all {
+      if key_for(half, leap) == key.lower_ascii() { return (half, leap) }
+    }
+  }
+
+  none
+}

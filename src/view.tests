@@ -1,0 +1,53 @@
+// A Session runs the view with no terminal.
+
+type Player { game: Game, session: ui.Session }
+
+fn Player.new(size: (Int, Int) = (80, 24)) -> Player {
+  var player = Player { game: Game.new(7), session: ui.Session.new(size) }
+  _ = player.frame()
+  player
+}
+
+fn Player.frame(edit self) -> tui.Frame {
+  edit game = @game
+  @session.render((edit provider) => with ui.View = edit provider { show(edit game) })
+}
+
+// Types the keys all at once, and lets time pass.
+fn Player.press(edit self, typed: Str, then: Duration = 0s) {
+  @session.send_keys(typed, uses_alt: false)
+  _ = @frame()
+  @session.advance(then)
+  _ = @frame()
+}
+
+fn Player.slots(self) -> (Int, Int) {
+  (@game.performance.lion.head.slot, @game.performance.lion.tail.slot)
+}
+
+test "each key launches its own dancer, and no other key does" {
+  (typed, slots) = each(("f", (2, 0)), ("d", (3, 0)), ("j", (1, 1)), ("k", (1, 2)), ("x", (1, 0)))
+  var player = Player()
+  player.press(" " + typed)
+  expect player.slots() == slots
+}
+
+test "both hands count when their keys arrive together, or within one frame" {
+  (first, second) = each(("fj", ""), ("jf", ""), ("f", "j"), ("j", "f"), ("F", "J"))
+  var player = Player()
+  player.press(" ", then: 1s)
+  player.press(first, then: 3ms)
+  player.press(second, then: 2s)
+  expect player.slots() == (2, 1) and player.game.performance.lion.outcome is none
+}
+
+test "any keys can be pressed on a screen of any size" (
+  columns: u8,
+  rows: u8,
+  steps: List<(u8, u8)>,
+) {
+  var player = Player((Int(columns), rows / 4))
+  for (key, wait) in steps.first_items(12) {
+    player.press([" ", "d", "f", "j", "k", "fj", "dj"][key % 7], then: 10ms * Int(wait))
+  }
+}
