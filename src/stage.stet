@@ -18,7 +18,7 @@ const design_rows = 21
 // The room that a leaping lion needs above the lowest pole.
 const headroom = 29
 
-const night: Paint = 233
+pub const night: Paint = 233
 
 table paint_of(letter: u8) -> Paint? {
   'L'  => 118

@@ -1,6 +1,7 @@
 // What the screen shows, and what each key does.
 import extra/term_ui as ui
 import extra/tui
+import ./captions
 import ./game { Game }
 import ./keys
 import ./stage
@@ -13,8 +14,10 @@ pub fn show(edit game: Game) {
   if ui.every("frame", frame_interval) { game.advance_to(ui.elapsed()) }
   ui.on_event(event => handle(edit game, event))
 
-  ui.label("Lion Dance on Poles")
+  ui.canvas(height: :fixed(1), (edit frame) => captions.draw_status(edit frame, game))
+  ui.canvas(height: :fixed(1), (edit frame) => captions.draw_message(edit frame, game))
   ui.canvas((edit frame) => stage.draw(edit frame, game.performance))
+  ui.canvas(height: :fixed(1), (edit frame) => captions.draw_keys(edit frame))
 }
 
 // Returns false if the game has no use for the event.

@@ -51,3 +51,33 @@ test "any keys can be pressed on a screen of any size" (
     player.press([" ", "d", "f", "j", "k", "fj", "dj"][key % 7], then: 10ms * Int(wait))
   }
 }
+
+test "the meter shows the lion's own strain, and is full just when the cloth tears" {
+  var player = Player()
+  player.press(" d")
+  for _ in 0..60 {
+    player.press("", then: 25ms)
+    screen = player.frame().text()
+    lion = player.game.performance.lion
+    expect screen.contains(" {lion.strain()}%")
+    expect screen.contains("100%") == (lion.outcome == :torn)
+    expect screen.contains("░") == (lion.outcome != :torn)
+    expect screen.contains("The cloth tore") == (lion.outcome == :torn)
+  }
+
+  expect player.game.performance.lion.outcome == :torn
+}
+
+test "a landing on the beat shows as applause" {
+  var player = Player()
+  player.press(" fj", then: 1s)
+  expect player.frame().text().contains("Applause 20 ×1")
+}
+
+test "a fall is explained, and Space starts again" {
+  var player = Player()
+  player.press(" j", then: 1s)
+  expect player.frame().text().contains("The tail ran into the head")
+  player.press(" ")
+  expect player.slots() == (1, 0) and not player.frame().text().contains("The tail ran")
+}

@@ -1,0 +1,95 @@
+// The lines of text above and below the stage.
+import extra/tui { Frame, Run, Style }
+import ./costume { cloth_paint }
+import ./dancer { Leap }
+import ./game { Game }
+import ./keys { key_for }
+import ./lion { Half, Outcome, Strain, tearing_strain }
+import ./picture { Paint }
+import ./stage { night }
+
+const meter_cells = 16
+
+const white: Paint = 231
+const gray: Paint = 246
+const gold: Paint = 220
+const red: Paint = 203
+
+fn run(text: Str, paint: Paint, background: Paint = night) -> Run {
+  Run { text, style: Style { color: :numbered(paint), background: :numbered(background) } }
+}
+
+// Fills the frame's row. If it's too narrow for all three parts, the middle one is kept whole.
+fn put_line(edit frame: Frame, left: [Run], middle: [Run], right: [Run]) {
+  frame.put_row(0, 0, [run(" ".repeat(frame.columns), white)])
+  if 2 * max(tui.row_width(left), tui.row_width(right)) + tui.row_width(middle) + 4
+      <= frame.columns {
+    frame.put_row(1, 0, left)
+    frame.put_row(frame.columns - 1 - tui.row_width(right), 0, right)
+  }
+
+  frame.put_row(max(0, (frame.columns - tui.row_width(middle)) / 2), 0, middle)
+}
+
+pub fn draw_status(edit frame: Frame, game: Game) {
+  performance = game.performance
+  crowd = performance.crowd
+  put_line(
+    edit frame,
+    [run("Level {performance.level}", white), run("  Best {game.best()}", gray)],
+    strain_meter(performance.lion.strain()),
+    [run("Applause {crowd.applause}", gold), run(" ×{crowd.multiplier()}", white)],
+  )
+}
+
+fn strain_meter(strain: Strain) -> List<Run> {
+  filled = filled_cells(strain)
+  [
+    run("Strain ", gray),
+    run("█".repeat(filled), cloth_paint(strain)),
+    run("░".repeat(meter_cells - filled), 239),
+    run("{strain}%".pad_start(5), cloth_paint(strain)),
+  ]
+}
+
+fn filled_cells(strain: Strain) -> Size {
+  // Rounding never makes the meter look full while the cloth is whole.
+  claim (result == meter_cells) == (strain == tearing_strain)
+
+  strain * meter_cells / tearing_strain
+}
+
+pub fn draw_message(edit frame: Frame, game: Game) { put_line(edit frame, [], message(game), []) }
+
+fn message(game: Game) -> List<Run> {
+  if game.is_demonstration() { return [run("Lion Dance on Poles", gold)] }
+  outcome = game.performance.lion.outcome else return []
+  if outcome is :won {
+    return [run(news_of(outcome), gold), run("  Space: next course", white)]
+  }
+
+  [run(news_of(outcome), red), run("  Space: new run", white)]
+}
+
+table news_of(outcome: Outcome) -> Str {
+  :won                => "The lion has the lettuce! Good fortune to all!"
+  :torn               => "The cloth tore! The tail was left behind."
+  :tripped            => "The tail ran into the head, and down they went!"
+  :missed_pole(:head) => "The head leapt where there's no pole!"
+  :missed_pole(:tail) => "The tail leapt where there's no pole!"
+}
+
+// Each hand's keys are on that hand's side.
+pub fn draw_keys(edit frame: Frame) {
+  head = [run("HEAD", gold)] + key_label(:head, :long) + key_label(:head, :short)
+  tail = key_label(:tail, :short) + key_label(:tail, :long) + [run(" TAIL", gold)]
+  put_line(edit frame, [], head + [run("   Q quit  ", gray)] + tail, [])
+}
+
+fn key_label(half: Half, leap: Leap) -> List<Run> {
+  [
+    run(" ", white),
+    run(" {key_for(half, leap).upper_ascii()} ", white, 238),
+    run(" {leap.name} ", gray),
+  ]
+}
