@@ -21,7 +21,7 @@ fn run(text: Str, paint: Paint, background: Paint = night) -> Run {
 
 // Fills the frame's row. If it's too narrow for all three parts, the middle one is kept whole.
 fn put_line(edit frame: Frame, left: [Run], middle: [Run], right: [Run]) {
-  frame.put_row(0, 0, [run(" ".repeat(frame.columns), white)])
+  frame.put(0, 0, " ".repeat(frame.columns), Style { background: :numbered(night) })
   if 2 * max(tui.row_width(left), tui.row_width(right)) + tui.row_width(middle) + 4
       <= frame.columns {
     frame.put_row(1, 0, left)

@@ -6,6 +6,7 @@ import ./course { Course }
 import ./dancer { Dancer, ticks_per_beat, units_per_slot }
 import ./performance { Performance }
 import ./picture { Paint, Picture }
+import ./street
 
 const pixels_per_slot = 12
 const pixels_per_height_step = 2
@@ -63,7 +64,11 @@ pub fn draw(edit frame: Frame, performance: Performance) {
   zoom = max(1, min(frame.columns / design_columns, frame.rows / design_rows))
   var picture = Picture.new(frame.columns.ceil_div(zoom), (2 * frame.rows).ceil_div(zoom))
   camera = Camera(picture, performance.lion.head.position())
+  has_won = performance.lion.outcome == :won
+  street.paint_lanterns(edit picture, scroll: camera.x(0))
   paint_poles(edit picture, camera, performance.lion.course)
+  street.paint_crowd(edit picture, camera.x(0), performance.tick, performance.crowd, has_won)
+  street.paint_drum(edit picture, performance.tick)
   paint_lettuce(edit picture, camera, performance.lion.course)
   paint_lion(edit picture, dancing_pose(camera, performance))
   picture.show(edit frame, zoom, _ => night)
