@@ -37,7 +37,8 @@ pub fn draw_status(edit frame: Frame, game: Game) {
   put_line(
     edit frame,
     [run("Level {performance.level}", white), run("  Best {game.best()}", gray)],
-    strain_meter(performance.lion.strain()),
+    // After a win the lion only poses, and nothing can tear.
+    if performance.lion.outcome == :won { [] } else { strain_meter(performance.lion.strain()) },
     [run("Applause {crowd.applause}", gold), run(" ×{crowd.multiplier()}", white)],
   )
 }

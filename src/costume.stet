@@ -112,14 +112,27 @@ fn paint_cloth(edit picture: Picture, pose: Pose) {
   to = pose.tail.x - 1
   for x in from..to {
     along = F64(x - from) / F64(to - from)
-    drop = F64(pose.tail.back() - pose.head.back()) * along + sag(pose.strain) * arch(along)
-    paint_cloth_strip(edit picture, x, pose.head.back() + pixels(drop), x - from, pose.strain)
+    if cloth_top(pose, along) is some(top) {
+      paint_cloth_strip(edit picture, x, top, x - from, pose.strain)
+    }
   }
 
   // The rest lies on the tail dancer's back.
   for x in to..to + 5 {
     paint_cloth_strip(edit picture, x, pose.tail.back(), x - from, pose.strain)
   }
+}
+
+// `along` runs from 0 at the head to 1 at the tail. Returns none where the cloth is torn away.
+fn cloth_top(pose: Pose, along: F64) -> Int? {
+  (head, tail) = (pose.head.back(), pose.tail.back())
+  if pose.strain < tearing_strain {
+    return head + pixels(F64(tail - head) * along + sag(pose.strain) * arch(along))
+  }
+
+  // A rag hangs from each dancer.
+  (back, rag) = if along < 0.5 { (head, along) } else { (tail, 1.0 - along) }
+  if rag < 0.3 { back + pixels(70.0 * rag * rag) } else { none }
 }
 
 // Paints one column of the cloth, with its share of the green scales and the white fringe.

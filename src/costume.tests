@@ -31,3 +31,8 @@ test "more strain never makes the cloth sag lower or look less red" {
   // In this part of the palette, a lower number has less green in it.
   expect next_row <= row and next_paint <= paint
 }
+
+test "the cloth is drawn torn at full strain, and at no other" {
+  strain = each(0..=100)
+  expect (middle_of_cloth(pose_at(strain)) is none) == (strain == 100)
+}

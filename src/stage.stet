@@ -4,6 +4,7 @@ import extra/tui { Frame }
 import ./costume { Legs, Pose, Stance, arch, paint_lion, pixels }
 import ./course { Course }
 import ./dancer { Dancer, ticks_per_beat, units_per_slot }
+import ./finale
 import ./performance { Performance }
 import ./picture { Paint, Picture }
 import ./street
@@ -18,6 +19,9 @@ const design_rows = 21
 
 // The room that a leaping lion needs above the lowest pole.
 const headroom = 29
+
+// The lion's mouth is this far in front of the head dancer's feet, and this far above them.
+const mouth_offset = 9
 
 pub const night: Paint = 233
 
@@ -63,14 +67,27 @@ fn Camera.y(self, course: Course, slot: Int) -> Int {
 pub fn draw(edit frame: Frame, performance: Performance) {
   zoom = max(1, min(frame.columns / design_columns, frame.rows / design_rows))
   var picture = Picture.new(frame.columns.ceil_div(zoom), (2 * frame.rows).ceil_div(zoom))
-  camera = Camera(picture, performance.lion.head.position())
-  has_won = performance.lion.outcome == :won
+  lion = performance.lion
+  has_won = lion.outcome == :won
+  sprung_back = if has_won { finale.units_sprung_back(performance.ticks_since_end) } else { 0 }
+  camera = Camera(picture, lion.head.position() - sprung_back)
+
   street.paint_lanterns(edit picture, scroll: camera.x(0))
-  paint_poles(edit picture, camera, performance.lion.course)
+  paint_poles(edit picture, camera, lion.course)
   street.paint_crowd(edit picture, camera.x(0), performance.tick, performance.crowd, has_won)
   street.paint_drum(edit picture, performance.tick)
-  paint_lettuce(edit picture, camera, performance.lion.course)
-  paint_lion(edit picture, dancing_pose(camera, performance))
+
+  var pose = dancing_pose(camera, performance)
+  if lion.outcome is some(outcome) {
+    pose = finale.pose_after(outcome, pose, performance.ticks_since_end, ground: picture.height)
+  }
+
+  paint_lettuce(edit picture, camera, lion.course, is_taken: has_won)
+  paint_lion(edit picture, pose)
+  if has_won {
+    paint_feast(edit picture, pose.head, performance.ticks_since_end)
+  }
+
   picture.show(edit frame, zoom, _ => night)
 }
 
@@ -86,18 +103,24 @@ fn paint_poles(edit picture: Picture, camera: Camera, course: Course) {
 }
 
 // The lettuce hangs on a string, where the lion's mouth will be.
-fn paint_lettuce(edit picture: Picture, camera: Camera, course: Course) {
-  x = camera.x(course.lettuce() * units_per_slot) - 9
-  top = camera.y(course, course.lettuce()) - 9
-  picture.fill(x, 0, 1, top, 137)
-  picture.stamp(x - 2, top, lettuce, paint_of)
+fn paint_lettuce(edit picture: Picture, camera: Camera, course: Course, is_taken: Bool) {
+  x = camera.x(course.lettuce() * units_per_slot) - mouth_offset
+  y = camera.y(course, course.lettuce()) - mouth_offset
+  picture.fill(x, 0, 1, y, 137)
+  if not is_taken { picture.stamp(x - 2, y, lettuce, paint_of) }
+}
+
+fn paint_feast(edit picture: Picture, head: Stance, ticks: Size) {
+  (x, y) = (head.x - mouth_offset, head.y - mouth_offset)
+  if finale.is_chewing(ticks) { picture.stamp(x - 2, y, lettuce, paint_of) }
+  finale.paint_confetti(edit picture, x, y + 2, ticks)
 }
 
 fn dancing_pose(camera: Camera, performance: Performance) -> Pose {
   lion = performance.lion
   tick = performance.tick
   Pose {
-    head: stance_of(camera, lion.course, lion.head, tick),
+    head: Stance { ..stance_of(camera, lion.course, lion.head, tick), x: camera.head_x },
     tail: stance_of(camera, lion.course, lion.tail, tick),
     strain: lion.strain(),
     // The lion blinks twice at the end of every fourth beat.
