@@ -1,10 +1,13 @@
 // The lines of text above and below the stage.
 import extra/tui { Frame, Run, Style }
 import ./costume { cloth_paint }
-import ./dancer { Leap }
+import ./coach { advice, hint_for }
+import ./crowd { timing_at }
+import ./dancer { Leap, ticks_per_beat }
 import ./game { Game }
 import ./keys { key_for }
 import ./lion { Half, Outcome, Strain, tearing_strain }
+import ./performance { Performance }
 import ./picture { Paint }
 import ./stage { night }
 
@@ -14,14 +17,19 @@ const white: Paint = 231
 const gray: Paint = 246
 const gold: Paint = 220
 const red: Paint = 203
+const green: Paint = 118
+
+fn style_of(paint: Paint, background: Paint) -> Style {
+  Style { color: :numbered(paint), background: :numbered(background) }
+}
 
 fn run(text: Str, paint: Paint, background: Paint = night) -> Run {
-  Run { text, style: Style { color: :numbered(paint), background: :numbered(background) } }
+  Run { text, style: style_of(paint, background) }
 }
 
 // Fills the frame's row. If it's too narrow for all three parts, the middle one is kept whole.
 fn put_line(edit frame: Frame, left: [Run], middle: [Run], right: [Run]) {
-  frame.put(0, 0, " ".repeat(frame.columns), Style { background: :numbered(night) })
+  frame.put(0, 0, " ".repeat(frame.columns), style_of(white, night))
   if 2 * max(tui.row_width(left), tui.row_width(right)) + tui.row_width(middle) + 4
       <= frame.columns {
     frame.put_row(1, 0, left)
@@ -63,8 +71,11 @@ fn filled_cells(strain: Strain) -> Size {
 pub fn draw_message(edit frame: Frame, game: Game) { put_line(edit frame, [], message(game), []) }
 
 fn message(game: Game) -> List<Run> {
-  if game.is_demonstration() { return [run("Lion Dance on Poles", gold)] }
-  outcome = game.performance.lion.outcome else return []
+  if game.is_demonstration() {
+    return [run("Lion Dance on Poles", gold), run("  Space: start", white)]
+  }
+
+  outcome = game.performance.lion.outcome else return [run(advice(game.performance), white)]
   if outcome is :won {
     return [run(news_of(outcome), gold), run("  Space: next course", white)]
   }
@@ -80,17 +91,51 @@ table news_of(outcome: Outcome) -> Str {
   :missed_pole(:tail) => "The tail leapt where there's no pole!"
 }
 
-// Each hand's keys are on that hand's side.
-pub fn draw_keys(edit frame: Frame) {
-  head = [run("HEAD", gold)] + key_label(:head, :long) + key_label(:head, :short)
-  tail = key_label(:tail, :short) + key_label(:tail, :long) + [run(" TAIL", gold)]
-  put_line(edit frame, [], head + [run("   Q quit  ", gray)] + tail, [])
+// Each hand's keys are on that hand's side. Between them, under the drum, is how the last landing
+// was timed.
+pub fn draw_keys(edit frame: Frame, performance: Performance) {
+  var line: List<Run> = [run("HEAD", gold)]
+  line += key_label(performance, :head, :long) + key_label(performance, :head, :short)
+  line.push(timing_label(performance))
+  line += key_label(performance, :tail, :short) + key_label(performance, :tail, :long)
+  line.push(run(" TAIL", gold))
+  put_line(edit frame, [], line, [run("Q quit", gray)])
 }
 
-fn key_label(half: Half, leap: Leap) -> List<Run> {
-  [
-    run(" ", white),
-    run(" {key_for(half, leap).upper_ascii()} ", white, 238),
-    run(" {leap.name} ", gray),
-  ]
+fn key_label(performance: Performance, half: Half, leap: Leap) -> List<Run> {
+  key = " {key_for(half, leap).upper_ascii()} "
+  cap = if hint_for(performance, half) == leap {
+    run(key, night, gold)
+  } else {
+    run(key, white, 238)
+  }
+
+  [run(" ", white), cap, run(" {leap.name} ", gray)]
+}
+
+fn timing_label(performance: Performance) -> Run {
+  blank = run("             ", white)
+  landed = performance.crowd.last_landing_tick else return blank
+  if performance.tick - landed > ticks_per_beat * 3 / 4 { return blank }
+  match timing_at(landed) {
+    :early => run("    early    ", red)
+    :on_beat => run(" on the beat ", green)
+    :late => run("    late     ", red)
+  }
+}
+
+const instructions: [Str] = [
+  "Your left hand is the head,",
+  "and your right is the tail.",
+  "A short leap spans one gap,",
+  "and a long leap a wide one.",
+  "Tap on the drumbeat, and",
+  "don't overstretch the cloth!",
+]
+
+// These go in the corner of the stage that the lion never reaches.
+pub fn draw_instructions(edit frame: Frame) {
+  for row, line in instructions {
+    frame.put(1, row + 1, " {line.pad_end(29)}", style_of(white, 52))
+  }
 }

@@ -16,8 +16,12 @@ pub fn show(edit game: Game) {
 
   ui.canvas(height: :fixed(1), (edit frame) => captions.draw_status(edit frame, game))
   ui.canvas(height: :fixed(1), (edit frame) => captions.draw_message(edit frame, game))
-  ui.canvas((edit frame) => stage.draw(edit frame, game.performance))
-  ui.canvas(height: :fixed(1), (edit frame) => captions.draw_keys(edit frame))
+  ui.canvas((edit frame) => {
+    stage.draw(edit frame, game.performance)
+    if game.is_demonstration() { captions.draw_instructions(edit frame) }
+  })
+
+  ui.canvas(height: :fixed(1), (edit frame) => captions.draw_keys(edit frame, game.performance))
 }
 
 // Returns false if the game has no use for the event.

@@ -81,3 +81,18 @@ test "a fall is explained, and Space starts again" {
   player.press(" ")
   expect player.slots() == (1, 0) and not player.frame().text().contains("The tail ran")
 }
+
+test "the first screen says how to play" {
+  var player = Player()
+  screen = player.frame().text()
+  expect screen.contains("Your left hand is the head") and screen.contains("Space: start")
+  expect screen.contains("Q quit")
+}
+
+test "each landing says how it was timed" {
+  (delay, word) = each((0ms, "on the beat"), (200ms, "late"), (450ms, "early"))
+  var player = Player()
+  player.press(" ", then: delay)
+  player.press("f", then: 700ms)
+  expect player.frame().text().contains(word)
+}

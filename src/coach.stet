@@ -1,0 +1,31 @@
+// The help that a player gets on the first level.
+import ./dancer { Leap }
+import ./lion { Half }
+import ./performance { Performance }
+import ./teacher { leap_from }
+
+// Returns the leap that would take this dancer on to the next pole, or none if there's no help.
+pub fn hint_for(performance: Performance, half: Half) -> Leap? {
+  lion = performance.lion
+  if performance.level > 1 or lion.outcome is not none { return none }
+  slot = lion.dancer(half).slot
+  goal = if half is :head { lion.course.lettuce() } else { lion.course.last_pole() }
+  if slot < goal { leap_from(lion.course, slot) } else { none }
+}
+
+pub fn advice(performance: Performance) -> Str {
+  lion = performance.lion
+  head_leap = hint_for(performance, :head)
+  tail_leap = hint_for(performance, :tail) else return ""
+  if lion.head.slot - lion.tail.slot > 2 { return "Now the tail, before the head lands!" }
+  if tail_leap is :long {
+    return "The tail has a wide gap to cross. Leap with both hands at once."
+  }
+
+  if lion.head.slot - lion.tail.slot == 2 { return "Bring the tail up." }
+  if head_leap == :long {
+    return "Wide gap! Leap long, and bring the tail while the head is in the air."
+  }
+
+  "Tap the lit keys on the drumbeat, together or the head first."
+}
