@@ -4,6 +4,8 @@ import random
 // In steps above the lowest pole.
 pub type Height = Int where 0 <= it <= 4
 
+const starting_height: Height = 2
+
 // The lettuce is a wide gap away from the last pole.
 const slots_to_lettuce = 2
 
@@ -15,7 +17,7 @@ pub type Course { pub readonly slots: List<Height?> }
   claim every i in 1..@slots.size { @slots[i - 1] is not none or @slots[i] is not none }
 
 // Returns the two poles that the lion starts on.
-pub fn Course.new() -> Course { Course { slots: [0, 0] } }
+pub fn Course.new() -> Course { Course { slots: [starting_height, starting_height] } }
 
 pub fn Course.add_pole(edit self, height: Height, is_wide_gap: Bool) {
   if is_wide_gap { @slots += [none, height] } else { @slots.push(height) }
@@ -38,7 +40,7 @@ pub type Level = Int where 1 <= it <= top_level
 const warm_up_leaps = 3
 
 pub fn lay_out(edit rng: random.Rng, level: Level) -> Course {
-  var course = Course.new(), height: Height = 0, short_in_a_row = 0
+  var course = Course.new(), height = starting_height, short_in_a_row = 0
   for leap in 0..10 + 4 * level {
     is_wide_gap = leap >= warm_up_leaps and picks_wide_gap(edit rng, level, short_in_a_row)
     short_in_a_row = if is_wide_gap { 0 } else { short_in_a_row + 1 }

@@ -18,7 +18,7 @@ const design_columns = 80
 const design_rows = 21
 
 // The room that a leaping lion needs above the lowest pole.
-const headroom = 29
+const headroom = 28
 
 // The lion's mouth is this far in front of the head dancer's feet, and this far above them.
 const mouth_offset = 9
