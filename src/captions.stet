@@ -94,11 +94,12 @@ table news_of(outcome: Outcome) -> Str {
 // Each hand's keys are on that hand's side. Between them, under the drum, is how the last landing
 // was timed.
 pub fn draw_keys(edit frame: Frame, performance: Performance) {
-  var line: List<Run> = [run("HEAD", gold)]
+  var line: List<Run> = [run("HEAD ", gold)]
   line += key_label(performance, :head, :long) + key_label(performance, :head, :short)
   line.push(timing_label(performance))
+  line.push(run(" ", white))
   line += key_label(performance, :tail, :short) + key_label(performance, :tail, :long)
-  line.push(run(" TAIL", gold))
+  line.push(run("TAIL", gold))
   put_line(edit frame, [], line, [run("Q quit", gray)])
 }
 
@@ -110,7 +111,7 @@ fn key_label(performance: Performance, half: Half, leap: Leap) -> List<Run> {
     run(key, white, 238)
   }
 
-  [run(" ", white), cap, run(" {leap.name} ", gray)]
+  [cap, run(" {leap.name} ", gray)]
 }
 
 fn timing_label(performance: Performance) -> Run {

@@ -8,6 +8,11 @@ import ./teacher { leap_from }
 pub fn hint_for(performance: Performance, half: Half) -> Leap? {
   lion = performance.lion
   if performance.level > 1 or lion.outcome is not none { return none }
+
+  // Once the head is a pole ahead of the tail's next one, going on alone would tear the cloth.
+  tail_next = lion.tail.slot + leap_from(lion.course, lion.tail.slot).slots
+  if half is :head and lion.head.slot > tail_next { return none }
+
   slot = lion.dancer(half).slot
   goal = if half is :head { lion.course.lettuce() } else { lion.course.last_pole() }
   if slot < goal { leap_from(lion.course, slot) } else { none }

@@ -7,6 +7,7 @@ test "the coach talks the player over a wide gap" {
 
   performance.tap(:head, :long, 0s)
   expect advice(performance).starts_with("Now the tail")
+  expect hint_for(performance, :head) is none
 
   performance.tap(:tail, :short, 625ms)
   expect hint_for(performance, :head) == :short and hint_for(performance, :tail) == :long
