@@ -40,6 +40,8 @@ pub type Level = Int where 1 <= it <= top_level
 const warm_up_leaps = 3
 
 pub fn lay_out(edit rng: random.Rng, level: Level) -> Course {
+  claim never panics
+
   var course = Course.new(), height = starting_height, short_in_a_row = 0
   for leap in 0..10 + 4 * level {
     is_wide_gap = leap >= warm_up_leaps and picks_wide_gap(edit rng, level, short_in_a_row)

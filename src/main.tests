@@ -3,6 +3,8 @@ import sockets { FakeSignals }
 import system { FakeEnv, FakeLog, FakeStdin, FakeStdout }
 import unix { FakeTerminal }
 import extra/tui
+import ./keys { key_for }
+import ./teacher { leap_from }
 
 with Env = FakeEnv.new(),
   Log = FakeLog.new(),
@@ -25,6 +27,38 @@ test "q quits, and the terminal is put back" {
   Stdin.after(2s, "q")
   expect main() == 0 and Terminal.mode is :normal
   expect last_screen().contains("Lion Dance")
+}
+
+test "a whole course is danced to the lettuce, with the hands a little apart" {
+  run_as_written()
+  Env.arguments = ["--seed", "7"]
+  var same_game = Game.new(7)
+  same_game.go_on(0s)
+  course = same_game.performance.lion.course
+
+  // Both hands tap on every second beat. A beat at level 1 is 625 ms.
+  Stdin.after(1s, " ")
+  var now = 1s, tail = 0, head = 1
+  head_delay = each(0ms, 10ms, 40ms)
+  while head < course.lettuce() {
+    now += 1250ms
+    (head_leap, tail_leap) = (leap_from(course, head), leap_from(course, tail))
+    Stdin.after(now + head_delay, "{key_for(:head, head_leap)}")
+    Stdin.after(now + 10ms, "{key_for(:tail, tail_leap)}")
+    (head, tail) = (head + head_leap.slots, head)
+  }
+
+  Stdin.after(now + 5s, "q")
+  expect main() == 0
+  expect last_screen().contains("The lion has the lettuce!")
+  expect not last_screen().contains("Applause 0")
+}
+
+test "a stray Esc doesn't swallow the next tap" {
+  run_as_written()
+  Stdin.after(1s, " \x1bf")
+  Stdin.after(2s, "q")
+  expect main() == 0 and last_screen().contains("66%")
 }
 
 test "Ctrl-C isn't a success" {

@@ -96,3 +96,9 @@ test "each landing says how it was timed" {
   player.press("f", then: 700ms)
   expect player.frame().text().contains(word)
 }
+
+test "the whole demonstration can be drawn, from its first leap to its feast" {
+  var player = Player(each((1, 1), (20, 6), (80, 24), (161, 47)))
+  for _ in 0..60 { player.press("", then: 370ms) }
+  expect player.game.is_demonstration()
+}

@@ -1,6 +1,4 @@
 // Types into the built program, PROGRAM, on a terminal of its own, and checks what it draws.
-//
-// Keep this to starting, a key or two and quitting. Test whole screens with a ui.Session.
 import exec
 import net
 import settings
@@ -9,7 +7,13 @@ import extra/tui
 
 // Plays the program's output on `screen`, which is a terminal emulator, until that shows `text`.
 fn wait_for(terminal: net.Conn, edit screen: tui.Pane, text: Str) {
+  // The drum never stops, so there's always more output, even if the text never comes.
+  start = Clock.monotonic()
   while not screen.frame(0).text().contains(text) {
+    if Clock.monotonic() - start > 20s {
+      panic("it didn't show {text}, but {screen.frame(0).text()}")
+    }
+
     output = tasks.limit_waits(10s, () => terminal.next()) catch _ { none }
     _ = screen.push(output else panic("it didn't show {text}, but {screen.frame(0).text()}"))
   }
@@ -25,11 +29,19 @@ fn main() {
     input_permit: exec.any_input(),
   }
 
-  // To pass arguments, write "{program} ARG" in place of `program`.
   :started(child) = exec.start(program, options) else panic("it didn't start")
   terminal = Exec.stream(child, :input) else panic("it has no terminal")
   var screen = tui.Pane.new(80, 24, 0)
   wait_for(terminal, edit screen, "Lion Dance")
+
+  // Each of these screens stays up until the next key, so a slow machine can't miss one.
+  terminal.add(" f".bytes)
+  wait_for(terminal, edit screen, " 66%")
+  terminal.add("j".bytes)
+  wait_for(terminal, edit screen, "  0%")
+  terminal.add("d".bytes)
+  wait_for(terminal, edit screen, "The cloth tore!")
+  wait_for(terminal, edit screen, "100%")
   terminal.add("q".bytes)
 
   // Read to the end, since it can't end while the terminal's buffer is full.
