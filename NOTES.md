@@ -15,3 +15,23 @@
 5. At a wide gap the tail can't wait for the head to land.
 6. A tear or a fall ends my run, and nothing that I press afterwards undoes it.
 7. Landing on the beat builds applause, and nothing else does.
+
+## Other rules
+- A tap in the last half beat of a leap is kept, and its leap still lands one or two beats after the
+  tap. An earlier tap in the air is ignored, and so is a second one while one is kept.
+- A terminal repeats a key that's held, and each repeat is a tap.
+- Capital letters work too, so Caps Lock does no harm.
+- A long leap may skip over a pole.
+- The head can hang from the lettuce, and ignores taps there. The course is won once the tail stands
+  on the last pole.
+- A landing is on the beat within 18% of a beat either way. It earns 10 for a short leap and 25 for
+  a long one, times a multiplier that rises after every 6 in a row, up to 5.
+- A landing off the beat, or four beats with no landing, ends the streak. There's no time limit, and
+  applause is never taken away. It carries over to the run's next course, but the streak doesn't.
+- Level 1 has 16 poles at 96 beats a minute. Each level adds 4 poles and 8 beats a minute, up to
+  level 8, which then repeats with new courses.
+- Every course starts with three narrow gaps, and has at most five in a row. Before level 3, no two
+  wide gaps between poles follow each other.
+- Space and Enter do nothing in the middle of a dance.
+- The strain meter is put away after a win, when nothing can tear.
+- The best applause is kept until the program ends. Nothing is saved.
