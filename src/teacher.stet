@@ -23,6 +23,7 @@ pub fn cross(take course: Course) -> Lion {
 
   var lion = Lion.new(course)
   while lion.outcome is none {
+    // This is the whole argument: a lion in step is safe, and stays in step as it moves forward.
     invariant lion.course.slots == old course.slots and is_in_step(lion)
     decreases 2 * lion.course.lettuce() * units_per_slot
       - lion.head.position()
