@@ -44,12 +44,12 @@ pub fn Dancer.is_ready(self) -> Bool { @ticks_to_land <= early_tap_ticks and @ea
 
 pub fn Dancer.tap(edit self, leap: Leap) {
   // A dancer who is standing takes off at once.
-  claim if (old self).is_ready() and old @ticks_to_land == 0 {
+  claim if old @early_tap is none and old @ticks_to_land == 0 {
     @slot == old @slot + leap.slots and @ticks_to_land == leap.ticks()
   }
 
   // One who is about to land keeps the tap.
-  claim if (old self).is_ready() and old @ticks_to_land > 0 {
+  claim if old @early_tap is none and 0 < old @ticks_to_land <= early_tap_ticks {
     @early_tap == EarlyTap { leap, age: 0 }
   }
 
