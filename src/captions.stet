@@ -40,6 +40,10 @@ fn put_line(edit frame: Frame, left: [Run], middle: [Run], right: [Run]) {
 }
 
 pub fn draw_status(edit frame: Frame, game: Game) {
+  // Until a win there's always a meter, and it's given the strain that decides a tear.
+  claim if game.performance.lion.outcome != :won { strain_meter called }
+  claim before strain_meter(strain) { strain == game.performance.lion.strain() }
+
   performance = game.performance
   crowd = performance.crowd
   put_line(

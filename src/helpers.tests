@@ -1,10 +1,35 @@
 // Helpers that several modules' tests share.
+import extra/tui { Color, Frame }
 import ./course { Course }
+import ./picture { Paint, Picture }
 
 // Returns a level course. After the two starting poles, each - is a narrow gap and each = a wide
 // one.
 pub fn course_of(gaps: Str) -> Course {
   var made = Course.new()
-  for gap in gaps.chars { made.add_pole(0, is_wide_gap: gap == '=') }
+  for gap in gaps.chars { made.add_pole(2, is_wide_gap: gap == '=') }
   made
+}
+
+// Reads back the pixels that a player would see in the frame's half blocks.
+pub fn pixels_of(frame: Frame) -> Picture {
+  var picture = Picture.new(frame.columns, 2 * frame.rows)
+  for row, runs in frame.runs() {
+    var x = 0
+    for run in runs {
+      (color, background) = (paint_in(run.style.color), paint_in(run.style.background))
+      for glyph in run.text.chars {
+        picture.dot(x, 2 * row, if glyph is '▀' | '█' { color } else { background })
+        picture.dot(x, 2 * row + 1, if glyph is '▄' | '█' { color } else { background })
+        x += 1
+      }
+    }
+  }
+
+  picture
+}
+
+fn paint_in(color: Color) -> Paint {
+  :numbered(paint) = color else panic("a cell was left unpainted")
+  paint
 }

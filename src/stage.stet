@@ -65,6 +65,12 @@ fn Camera.y(self, course: Course, slot: Int) -> Int {
 }
 
 pub fn draw(edit frame: Frame, performance: Performance) {
+  // The cloth is painted with the strain that decides a tear, until a win lets it go slack.
+  claim paint_lion.calls.size == 1
+  claim before paint_lion(_, painted) {
+    performance.lion.outcome == :won or painted.strain == performance.lion.strain()
+  }
+
   zoom = max(1, min(frame.columns / design_columns, frame.rows / design_rows))
   var picture = Picture.new(frame.columns.ceil_div(zoom), (2 * frame.rows).ceil_div(zoom))
   lion = performance.lion

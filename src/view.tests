@@ -1,4 +1,5 @@
 // A Session runs the view with no terminal.
+import ./helpers { pixels_of }
 
 type Player { game: Game, session: ui.Session }
 
@@ -66,6 +67,20 @@ test "the meter shows the lion's own strain, and is full just when the cloth tea
   }
 
   expect player.game.performance.lion.outcome == :torn
+}
+
+// stage.tests checks what's on the stage, and this that it reaches the screen.
+test "the stage on the screen is that of the dance as it is now" {
+  var player = Player()
+  for typed in [" ", "f", "", "j", "", "d", "", ""] {
+    player.press(typed, then: 330ms)
+    var frame = tui.Frame.new((80, 21))
+    stage.draw(edit frame, player.game.performance)
+    (screen, scene) = (pixels_of(player.frame()), pixels_of(frame))
+    for y in 0..scene.height {
+      for x in 0..scene.width { expect screen.at(x, y + 4) == scene.at(x, y) }
+    }
+  }
 }
 
 test "a landing on the beat shows as applause" {
