@@ -1,5 +1,7 @@
 // These tests read the drawn stage back, pixel by pixel, and compare it with the dance. Their
 // paints and distances are written out, so that they share no mistake with the code that draws.
+import random
+import ./course { Level, lay_out }
 import ./helpers { course_of, pixels_of }
 
 // At level 4 a beat is half a second.
@@ -10,6 +12,10 @@ const head_column = 44
 
 // From gold to red.
 const cloth_paints: [Paint] = [220, 214, 208, 202, 196]
+const shoe_paint: Paint = 160
+const pole_paint: Paint = 60
+const pole_top_paint: Paint = 153
+const leaf_paints: [Paint] = [118, 34]
 
 fn started(gaps: Str) -> Performance {
   Performance.new(:player, course_of(gaps), level: 4, applause: 0, now: 0s)
@@ -61,4 +67,93 @@ test "the cloth reddens with the lion's strain, and parts on the very tick that 
 
   performance.advance_to(tick_time * 150)
   expect performance.lion.outcome == :torn and middle_of_cloth(performance) is none
+}
+
+// Returns the columns that have one of these paints, somewhere from the top row to the bottom one.
+fn columns_with(picture: Picture, paints: [Paint], top: Int, bottom: Int) -> List<Int> {
+  var columns = List<Int>()
+  for x in 0..picture.width {
+    for y in top..=bottom {
+      if picture.at(x, y) is some(paint) and paints.has(paint) { columns.push_unique(x) }
+    }
+  }
+
+  columns
+}
+
+// Returns the teacher at the start of one of this level's courses, but at level 4's tempo.
+fn demonstrated(seed: Int, level: Level) -> Performance {
+  var rng = random.new(seed)
+  Performance.new(:teacher, lay_out(edit rng, level), level: 4, applause: 0, now: 0s)
+}
+
+test "every pole is drawn where the course has it, and none in a gap" (seed: Int, level: Level) {
+  var performance = demonstrated(seed, level)
+  while performance.lion.outcome is none {
+    var expected = List<Int>()
+    for slot, height in reverse performance.lion.course.slots {
+      x = column_of(performance, slot * 100)
+      if height is not none and 0 <= x < 80 { expected.push(x) }
+    }
+
+    // These rows are below the lion, and above the crowd and the drum.
+    expect columns_with(seen(performance), [pole_paint], top: 29, bottom: 33) == expected
+    performance.advance_to(tick_time * (performance.tick + 237))
+  }
+}
+
+test "a dancer who is standing has both feet on a pole of the course's height" (
+  seed: Int,
+  level: Level,
+) {
+  var performance = demonstrated(seed, level)
+  for beat in 0..12 {
+    performance.advance_to(500ms * beat)
+    picture = seen(performance)
+    for dancer in [performance.lion.head, performance.lion.tail] {
+      if dancer.is_airborne() { continue }
+      x = column_of(performance, dancer.slot * 100)
+      top = 28 - 2 * (performance.lion.course.slots[dancer.slot] else panic("there's no pole"))
+      for foot in [x - 3, x + 2] {
+        expect picture.at(foot, top) == pole_top_paint and picture.at(foot, top - 1) == shoe_paint
+      }
+    }
+  }
+}
+
+fn leaf_columns(performance: Performance) -> List<Int> {
+  columns_with(seen(performance), leaf_paints, top: 0, bottom: 41)
+}
+
+test "the lettuce hangs where a long leap from the last pole takes the lion's mouth" {
+  var performance = started("")
+  expect leaf_columns(performance) == [9, 10, 11, 12, 13]
+  performance.tap(:head, :long, 0s)
+  performance.tap(:tail, :short, 500ms)
+  expect leaf_columns(performance) == [21, 22, 23, 24, 25]
+
+  performance.advance_to(1s)
+  expect performance.lion.outcome == :won and leaf_columns(performance) == [33, 34, 35, 36, 37]
+
+  // The head has sprung back with it, and left none on the string.
+  performance.advance_to(2s)
+  expect leaf_columns(performance) == [33, 34, 35, 36, 37]
+}
+
+test "the lettuce stays on its string after a fall" {
+  var performance = started("")
+  performance.tap(:tail, :short, 0s)
+  performance.advance_to(10s)
+  expect performance.lion.outcome == :tripped and leaf_columns(performance) == [9, 10, 11, 12, 13]
+}
+
+test "a terminal with twice the room shows the same scene, twice as large" {
+  var performance = started("=-"), frame = Frame.new((160, 42))
+  performance.tap(:head, :long, 0s)
+  performance.advance_to(600ms)
+  draw(edit frame, performance)
+  (small, large) = (seen(performance), pixels_of(frame))
+  for y in 0..large.height {
+    for x in 0..large.width { expect large.at(x, y) == small.at(x / 2, y / 2) }
+  }
 }
