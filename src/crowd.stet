@@ -3,7 +3,7 @@
 import ./dancer { Leap, ticks_per_beat }
 
 // A landing counts as on the beat if it's no more than this early or late.
-const beat_window_ticks = 18
+pub const beat_window_ticks = 18
 
 // A streak ends if nobody lands for this long.
 const patience_ticks = 4 * ticks_per_beat

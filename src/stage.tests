@@ -16,6 +16,8 @@ const shoe_paint: Paint = 160
 const pole_paint: Paint = 60
 const pole_top_paint: Paint = 153
 const leaf_paints: [Paint] = [118, 34]
+const struck_drum_paint: Paint = 196
+const spark_paint: Paint = 227
 
 fn started(gaps: Str) -> Performance {
   Performance.new(:player, course_of(gaps), level: 4, applause: 0, now: 0s)
@@ -145,6 +147,36 @@ test "the lettuce stays on its string after a fall" {
   performance.tap(:tail, :short, 0s)
   performance.advance_to(10s)
   expect performance.lion.outcome == :tripped and leaf_columns(performance) == [9, 10, 11, 12, 13]
+}
+
+// Says whether a tap made at this tick earns applause when it lands.
+fn is_applauded(tick: Int) -> Bool {
+  var performance = started("--")
+  performance.tap(:head, :short, tick_time * tick)
+  performance.advance_to(tick_time * tick + 1s)
+  performance.crowd.applause > 0
+}
+
+test "the drum swells on each beat, and a tap while it's swollen is applauded" {
+  var performance = started("--")
+  for tick in 0..=300 {
+    performance.advance_to(tick_time * tick)
+    is_swollen = columns_with(seen(performance), [struck_drum_paint], top: 35, bottom: 41).size > 0
+    expect is_swollen == (is_applauded(tick) and tick % 100 < 50)
+  }
+}
+
+test "the sparks close in steadily, and a tap as they reach the drum is applauded" {
+  var performance = started("--")
+  for tick in 0..=300 {
+    performance.advance_to(tick_time * tick)
+
+    // The drum takes up columns 36 to 44, and the sparks come a pixel nearer in every five ticks.
+    away = (100 - tick % 100) / 5
+    expect columns_with(seen(performance), [spark_paint], top: 34, bottom: 35)
+      == [34 - away, 35 - away, 45 + away, 46 + away]
+    if away <= 2 { expect is_applauded(tick) }
+  }
 }
 
 test "a terminal with twice the room shows the same scene, twice as large" {

@@ -1,13 +1,12 @@
 // Paints what's around the poles: lanterns, the crowd and the drum.
 import ./costume { arch, pixels }
-import ./crowd { Crowd, max_multiplier }
+import ./crowd { Crowd, beat_window_ticks, max_multiplier }
 import ./dancer { ticks_per_beat }
 import ./picture { Paint, Picture }
 
 const lantern_spacing = 22
 const spectator_spacing = 6
 const spark: Paint = 227
-const drum_flash_ticks = ticks_per_beat / 5
 
 // The lanterns are far away, so they pass slowly, and they're dim so as not to hide the lion.
 pub fn paint_lanterns(edit picture: Picture, scroll: Int) {
@@ -78,13 +77,13 @@ table paint_of(letter: u8) -> Paint? {
   else => none
 }
 
-// The drum swells on each beat. Two sparks close in on it at a steady speed and meet it on the
-// beat, so that the player can see it coming.
+// The drum swells on each beat, for as long as a landing would still be on it. Two sparks close in
+// on it at a steady speed and meet it on the beat, so that the player can see it coming.
 pub fn paint_drum(edit picture: Picture, tick: Size) {
   middle = picture.width / 2
   top = picture.height - 7
   since_beat = tick % ticks_per_beat
-  picture.stamp(middle - 6, top, drum(is_struck: since_beat < drum_flash_ticks), paint_of)
+  picture.stamp(middle - 6, top, drum(is_struck: since_beat <= beat_window_ticks), paint_of)
 
   distance = 5 + (ticks_per_beat - since_beat) / 5
   for x in [middle - distance - 1, middle + distance] { picture.fill(x, top - 1, 2, 2, spark) }
