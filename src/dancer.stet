@@ -84,3 +84,19 @@ pub fn Dancer.fly(edit self) -> Leap? {
   if edit @early_tap is some(tap) { tap.age += 1 }
   if @is_airborne() { none } else { @leap }
 }
+
+// The slot where the dancer will stop if there are no more taps. A tap counts if it moves this.
+pub spec fn Dancer.destination(self) -> Int {
+  if @early_tap is some(tap) { @slot + tap.leap.slots } else { @slot }
+}
+
+// The ticks until the dancer lands there.
+pub spec fn Dancer.ticks_to_stop(self) -> Int {
+  if @early_tap is some(tap) { tap.leap.ticks() - tap.age } else { @ticks_to_land }
+}
+
+// The dancer is this many ticks further on, and has neither gained nor lost a leap.
+pub spec fn has_flown(before: Dancer, after: Dancer, ticks: Int) -> Bool {
+  after.destination() == before.destination()
+    and after.ticks_to_stop() == max(before.ticks_to_stop() - ticks, 0)
+}

@@ -4,7 +4,7 @@ import random
 import ./course { Level, lay_out, top_level }
 import ./dancer { Leap, ticks_per_beat }
 import ./lion { Half }
-import ./performance { Performance }
+import ./performance { Performance, has_waited }
 
 const demonstration_level = 2
 const demonstration_encore_ticks = 8 * ticks_per_beat
@@ -31,6 +31,8 @@ pub fn Game.best(self) -> Size {
 }
 
 pub fn Game.advance_to(edit self, now: Duration) {
+  claim if old @performance.performer is :player { has_waited(old @performance, @performance, now) }
+
   @performance.advance_to(now)
   if @is_demonstration() and @performance.ticks_since_end > demonstration_encore_ticks {
     @performance = demonstration(@seed, now)

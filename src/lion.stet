@@ -33,6 +33,9 @@ pub type Lion {
 }
   // The lion's fate always follows from where its dancers are.
   claim @outcome == judge(@course, @head, @tail)
+  // A tap that was kept is used as soon as its dancer lands.
+  claim if @outcome is none and @head.early_tap is not none { @head.is_airborne() }
+  claim if @outcome is none and @tail.early_tap is not none { @tail.is_airborne() }
 
 pub fn Lion.new(take course: Course) -> Lion {
   claim result.outcome is none

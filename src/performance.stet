@@ -2,7 +2,7 @@
 // becomes ticks, so the dance doesn't depend on how often the screen is drawn.
 import ./course { Course, Level }
 import ./crowd { Crowd }
-import ./dancer { Leap, ticks_per_beat }
+import ./dancer { Leap, has_flown, ticks_per_beat }
 import ./lion { Half, Lion }
 import ./teacher
 
@@ -18,6 +18,13 @@ pub type Performance {
   pub readonly tick: Size = 0,
   pub readonly ticks_since_end: Size = 0,
 }
+  claim if @lion.outcome is none { @ticks_since_end == 0 }
+  // Once the dance is over, its outcome and its applause are final.
+  claim every method {
+    if old @lion.outcome is not none {
+      identical(@lion, old @lion) and @crowd.applause == old @crowd.applause
+    }
+  }
 
 pub fn Performance.new(
   performer: Performer,
@@ -32,14 +39,23 @@ pub fn Performance.new(
 pub fn Performance.beats_per_minute(self) -> Int { 88 + 8 * @level }
 
 pub fn Performance.advance_to(edit self, now: Duration) {
+  claim has_waited(old self, self, now)
+
   due = (now - @start).ms() * @beats_per_minute() * ticks_per_beat / 1m.ms()
-  while @tick < due { @step() }
+  while @tick < due {
+    invariant @tick <= max(old @tick, due) and is_later(old self, self)
+    invariant if @performer is :player {
+      has_carried_on(old self, self, :head) and has_carried_on(old self, self, :tail)
+    }
+
+    @step()
+  }
 }
 
 fn Performance.step(edit self) {
-  // Once the dance is over, its outcome and its applause are final.
-  claim if old @lion.outcome is not none {
-    identical(@lion, old @lion) and @crowd.applause == old @crowd.applause
+  claim @tick == old @tick + 1 and is_later(old self, self)
+  claim if @performer is :player {
+    has_carried_on(old self, self, :head) and has_carried_on(old self, self, :tail)
   }
 
   if @performer is :teacher { teacher.lead(edit @lion) }
@@ -51,4 +67,39 @@ fn Performance.step(edit self) {
 pub fn Performance.tap(edit self, half: Half, leap: Leap, now: Duration) {
   @advance_to(now)
   @lion.tap(half, leap)
+}
+
+// The tick that the drum has reached at this time.
+pub spec fn Performance.tick_at(self, now: Duration) -> Int {
+  (now - @start).ms() * @beats_per_minute() * ticks_per_beat / 60_000
+}
+
+// The drum goes on after the dance has ended, but this count stops.
+pub spec fn Performance.ticks_danced(self) -> Int { @tick - @ticks_since_end }
+
+// Time has passed until `now`, and nothing else has happened.
+pub spec fn has_waited(before: Performance, after: Performance, now: Duration) -> Bool {
+  is_later(before, after)
+    and after.tick == max(before.tick, before.tick_at(now))
+    and if before.performer is :player {
+      has_carried_on(before, after, :head) and has_carried_on(before, after, :tail)
+    }
+}
+
+// Both are the same performance, and if it had ended, its end still stands.
+spec fn is_later(before: Performance, after: Performance) -> Bool {
+  (after.performer, after.level, after.start) == (before.performer, before.level, before.start)
+    and identical(after.lion.course, before.lion.course)
+    and 0 <= after.ticks_danced() - before.ticks_danced() <= after.tick - before.tick
+    and if before.lion.outcome is not none {
+      identical(after.lion, before.lion)
+        and after.crowd.applause == before.crowd.applause
+        and after.ticks_danced() == before.ticks_danced()
+    }
+}
+
+// For as long as the dance lasted, this dancer went on with the leaps that were already tapped for.
+spec fn has_carried_on(before: Performance, after: Performance, half: Half) -> Bool {
+  ticks = after.ticks_danced() - before.ticks_danced()
+  has_flown(before.lion.dancer(half), after.lion.dancer(half), ticks)
 }
