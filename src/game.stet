@@ -1,10 +1,12 @@
 // Leads from one performance to the next. A run is a series of courses, and lasts until a tear or a
 // fall. Before the first run, the teacher gives a demonstration.
+part promises
+
 import random
 import ./course { Level, lay_out, top_level }
 import ./dancer { Leap, ticks_per_beat }
 import ./lion { Half }
-import ./performance { Performance, has_waited }
+import ./performance { Performance, has_tapped, has_waited }
 
 const demonstration_level = 2
 const demonstration_encore_ticks = 8 * ticks_per_beat
@@ -40,6 +42,10 @@ pub fn Game.advance_to(edit self, now: Duration) {
 }
 
 pub fn Game.tap(edit self, half: Half, leap: Leap, now: Duration) {
+  claim if old @performance.performer is :player {
+    has_tapped(old @performance, @performance, half, leap, now)
+  }
+
   if not @is_demonstration() { @performance.tap(half, leap, now) }
 }
 

@@ -57,3 +57,18 @@ test "a dance can't be restarted by accident" {
   game.go_on(1s)
   expect game.performance.lion.head.slot == 2
 }
+
+test "both hands count when one tap comes just before the landing, and one just after" {
+  var game = started()
+  both_hands_count(
+    edit game,
+    Taps { first: :head, first_at: 0s, frame_at: 0s, second_at: 0s },
+    :short,
+    :short,
+  )
+  taps = Taps { first: each(Half.all), first_at: 610ms, frame_at: 625ms, second_at: 640ms }
+  both_hands_count(edit game, taps, :short, :short)
+  one_tap_is_a_whole_move(edit game, :head, :short, now: 2s, later: 2625ms)
+  lion = game.performance.lion
+  expect (lion.head.position(), lion.tail.position()) == (400, 200) and lion.outcome is none
+}

@@ -4,6 +4,10 @@ import ./dancer { Dancer, Leap, ticks_per_beat, units_per_slot }
 
 pub type Half = head | tail
 
+pub fn Half.other(self) -> Half {
+  if self is :head { :tail } else { :head }
+}
+
 // `tripped` is a fall in which the tail ran into the head.
 pub type Outcome = torn | missed_pole(Half) | tripped | won
 

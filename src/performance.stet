@@ -65,6 +65,8 @@ fn Performance.step(edit self) {
 }
 
 pub fn Performance.tap(edit self, half: Half, leap: Leap, now: Duration) {
+  claim if @performer is :player { has_tapped(old self, self, half, leap, now) }
+
   @advance_to(now)
   @lion.tap(half, leap)
 }
@@ -84,6 +86,34 @@ pub spec fn has_waited(before: Performance, after: Performance, now: Duration) -
     and if before.performer is :player {
       has_carried_on(before, after, :head) and has_carried_on(before, after, :tail)
     }
+}
+
+// Time has passed until `now`, and then this tap was made. It adds one leap to its own dancer if it
+// counts, and never does anything else.
+pub spec fn has_tapped(
+  before: Performance,
+  after: Performance,
+  half: Half,
+  leap: Leap,
+  now: Duration,
+) -> Bool {
+  is_later(before, after)
+    and after.tick == max(before.tick, before.tick_at(now))
+    and has_carried_on(before, after, half.other())
+    and if after.lion.outcome is none and before.is_ready(half, now) {
+      after.lion.dancer(half).destination() == before.lion.dancer(half).destination() + leap.slots
+        and after.lion.dancer(half).ticks_to_stop() == leap.ticks()
+    } else {
+      has_carried_on(before, after, half)
+    }
+}
+
+// By `now`, this dancer will have stopped or be within half a beat of it, and has somewhere to go.
+// It doesn't depend on the other dancer.
+pub spec fn Performance.is_ready(self, half: Half, now: Duration) -> Bool {
+  dancer = @lion.dancer(half)
+  dancer.ticks_to_stop() - max(@tick_at(now) - @tick, 0) <= ticks_per_beat / 2
+    and not (half is :head and dancer.destination() == @lion.course.lettuce())
 }
 
 // Both are the same performance, and if it had ended, its end still stands.
