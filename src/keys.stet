@@ -11,6 +11,15 @@ pub table key_for(half: Half, leap: Leap) -> Char {
 
 // Capitals count too, so that Caps Lock doesn't stop the lion.
 pub fn move_for(key: Char) -> (Half, Leap)? {
+  // These are the keys that README.md gives.
+  claim result == match key {
+    'd' | 'D' => (Half.head, Leap.long)
+    'f' | 'F' => (Half.head, Leap.short)
+    'j' | 'J' => (Half.tail, Leap.short)
+    'k' | 'K' => (Half.tail, Leap.long)
+    else => none
+  }
+
   for half in Half.all {
     for leap in Leap.all {
       if key_for(half, leap) == key.lower_ascii() { return (half, leap) }
