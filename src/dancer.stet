@@ -99,4 +99,8 @@ pub spec fn Dancer.ticks_to_stop(self) -> Int {
 pub spec fn has_flown(before: Dancer, after: Dancer, ticks: Int) -> Bool {
   after.destination() == before.destination()
     and after.ticks_to_stop() == max(before.ticks_to_stop() - ticks, 0)
+    and if is_unhurried(before) { is_unhurried(after) }
 }
+
+// The dancer has no early tap to use, and none to make up for.
+pub spec fn is_unhurried(dancer: Dancer) -> Bool { dancer.early_tap is none and dancer.lag == 0 }

@@ -5,8 +5,9 @@ part promises
 import random
 import ./course { Level, lay_out, top_level }
 import ./dancer { Leap, ticks_per_beat }
-import ./lion { Half }
-import ./performance { Performance, has_tapped, has_waited }
+import ./lion { Half, Lion }
+import ./performance { Performance, has_tapped, has_waited, is_later }
+import ./teacher { is_in_step, leap_from }
 
 const demonstration_level = 2
 const demonstration_encore_ticks = 8 * ticks_per_beat

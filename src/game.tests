@@ -72,3 +72,19 @@ test "both hands count when one tap comes just before the landing, and one just 
   lion = game.performance.lion
   expect (lion.head.position(), lion.tail.position()) == (400, 200) and lion.outcome is none
 }
+
+test "every level is won with the hands as far apart as the proof allows" (seed: Int) {
+  var game = Game.new(seed), rng = random.new(seed)
+  for level in 1..=top_level {
+    start = 1h * level
+    moves = List.filled_by(100, index => {
+      at = start + 1440ms * index
+      first = Half.all[rng.below(2)]
+      taps = Taps { first, first_at: at, frame_at: at + 25ms, second_at: at + 190ms }
+      Move { taps, rests_until: at + 1440ms }
+    })
+
+    uneven_hands_can_cross(edit game, start, moves)
+    expect game.performance.level == level and game.performance.lion.outcome == :won
+  }
+}

@@ -2,7 +2,7 @@
 // becomes ticks, so the dance doesn't depend on how often the screen is drawn.
 import ./course { Course, Level }
 import ./crowd { Crowd }
-import ./dancer { Leap, has_flown, ticks_per_beat }
+import ./dancer { Leap, has_flown, is_unhurried, ticks_per_beat }
 import ./lion { Half, Lion }
 import ./teacher
 
@@ -14,7 +14,7 @@ pub type Performance {
   pub readonly lion: Lion,
   pub readonly crowd: Crowd,
   // How long the program had been running at the first drumbeat.
-  start: Duration,
+  pub readonly start: Duration,
   pub readonly tick: Size = 0,
   pub readonly ticks_since_end: Size = 0,
 }
@@ -103,6 +103,7 @@ pub spec fn has_tapped(
     and if after.lion.outcome is none and before.is_ready(half, now) {
       after.lion.dancer(half).destination() == before.lion.dancer(half).destination() + leap.slots
         and after.lion.dancer(half).ticks_to_stop() == leap.ticks()
+        and if not before.lion.dancer(half).is_airborne() { is_unhurried(after.lion.dancer(half)) }
     } else {
       has_carried_on(before, after, half)
     }
@@ -117,7 +118,7 @@ pub spec fn Performance.is_ready(self, half: Half, now: Duration) -> Bool {
 }
 
 // Both are the same performance, and if it had ended, its end still stands.
-spec fn is_later(before: Performance, after: Performance) -> Bool {
+pub spec fn is_later(before: Performance, after: Performance) -> Bool {
   (after.performer, after.level, after.start) == (before.performer, before.level, before.start)
     and identical(after.lion.course, before.lion.course)
     and 0 <= after.ticks_danced() - before.ticks_danced() <= after.tick - before.tick

@@ -44,3 +44,71 @@ pub data Taps { first: Half, first_at: Duration, frame_at: Duration, second_at: 
   where first_at <= frame_at <= second_at
 
 spec fn Game.destination(self, half: Half) -> Int { @performance.lion.dancer(half).destination() }
+
+// Both hands tap within 190 ms, which is just under half a beat at the fastest tempo. Then they
+// wait for 1250 ms or more, which is a long leap at the slowest.
+pub data Move { taps: Taps, rests_until: Duration }
+  where taps.second_at - taps.first_at <= 190ms and rests_until - taps.second_at >= 1250ms
+
+// Whatever course the game starts next, any such moves win it, on the beat or off it.
+pub fn uneven_hands_can_cross(edit game: Game, start: Duration, moves: [Move]) {
+  proved require game.is_demonstration() or game.performance.lion.outcome is not none
+  proved require start >= 0s and every move in moves { start <= move.taps.first_at }
+  proved require every i in 1..moves.size { moves[i - 1].rests_until <= moves[i].taps.first_at }
+  claim game.performance.lion.outcome is none | some(:won)
+  claim if moves.size >= game.performance.lion.course.slots.size {
+    game.performance.lion.outcome == :won
+  }
+
+  game.go_on(start)
+  spec started = game.performance
+  for made, move in moves {
+    invariant is_later(started, game.performance)
+    invariant is_poised(game.performance.lion) and game.performance.lion.tail.slot >= made
+    invariant game.performance.lion.outcome is none
+    invariant game.performance.tick
+      == started.tick_at(if made == 0 { start } else { moves[made - 1].rests_until })
+
+    make_move(edit game, move)
+    if game.performance.lion.outcome == :won { return }
+  }
+}
+
+fn make_move(edit game: Game, move: Move) {
+  proved require game.performance.performer is :player and game.performance.lion.outcome is none
+  proved require is_poised(game.performance.lion)
+  proved require 0s <= game.performance.start <= move.taps.first_at
+  proved require game.performance.tick <= game.performance.tick_at(move.taps.first_at)
+  claim is_later(old game.performance, game.performance) and is_poised(game.performance.lion)
+  claim game.performance.lion.tail.slot == old game.performance.lion.head.slot
+  claim game.performance.tick == game.performance.tick_at(move.rests_until)
+
+  taps = move.taps
+  spec begun = game.performance
+  prove 0
+      <= begun.tick_at(taps.frame_at) - begun.tick_at(taps.first_at)
+      <= begun.tick_at(taps.second_at) - begun.tick_at(taps.first_at)
+      < 50 by {
+    cases begun.level
+  }
+
+  prove begun.tick_at(move.rests_until) - begun.tick_at(taps.second_at) >= 200 by {
+    cases begun.level
+  }
+
+  game.tap(taps.first, game.next_leap(taps.first), taps.first_at)
+  game.advance_to(taps.frame_at)
+  prove game.performance.lion.outcome is none
+  game.tap(taps.first.other(), game.next_leap(taps.first.other()), taps.second_at)
+  prove game.performance.lion.outcome is none
+  game.advance_to(move.rests_until)
+}
+
+fn Game.next_leap(self, half: Half) -> Leap {
+  leap_from(@performance.lion.course, @performance.lion.dancer(half).slot)
+}
+
+// The dancers stand on neighboring poles, or the head has the lettuce.
+spec fn is_poised(lion: Lion) -> Bool {
+  is_in_step(lion) and not lion.head.is_airborne() and not lion.tail.is_airborne()
+}

@@ -1,6 +1,6 @@
 // A dancer who makes no mistakes. It's the proof that every course can be crossed.
 import ./course { Course }
-import ./dancer { Dancer, Leap, units_per_slot }
+import ./dancer { Leap, is_unhurried, units_per_slot }
 import ./lion { Half, Lion }
 
 // Returns the leap from this pole to the next one, or to the lettuce.
@@ -48,12 +48,10 @@ fn dance_one_tick(edit lion: Lion) {
 }
 
 // The dancers are bound for neighboring poles, and are from one to two slots apart.
-spec fn is_in_step(lion: Lion) -> Bool {
+pub spec fn is_in_step(lion: Lion) -> Bool {
   lion.course.has_pole(lion.tail.slot)
     and lion.head.slot == lion.tail.slot + leap_from(lion.course, lion.tail.slot).slots
     and units_per_slot <= lion.span() <= 2 * units_per_slot
     and is_unhurried(lion.head)
     and is_unhurried(lion.tail)
 }
-
-spec fn is_unhurried(dancer: Dancer) -> Bool { dancer.early_tap is none and dancer.lag == 0 }
