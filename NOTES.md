@@ -26,6 +26,7 @@
   on the last pole.
 - A landing is on the beat within 18% of a beat either way. It earns 10 for a short leap and 25 for
   a long one, times a multiplier that rises after every 6 in a row, up to 5.
+- A landing earns nothing if the cloth tears or the other dancer falls at that very moment.
 - The drum swells on the beat, and shrinks as soon as a landing would be late.
 - A landing off the beat, or four beats with no landing, ends the streak. There's no time limit, and
   applause is never taken away. It carries over to the run's next course, but the streak doesn't.

@@ -13,9 +13,14 @@ pub const max_multiplier = 5
 
 pub type Timing = early | on_beat | late
 
+// Within 18% of a beat, either way.
+pub spec fn is_on_beat(tick: Int) -> Bool {
+  percent = tick % ticks_per_beat * 100 / ticks_per_beat
+  percent <= 18 or percent >= 82
+}
+
 pub fn timing_at(tick: Size) -> Timing {
-  claim (result is :on_beat)
-    == ((tick + beat_window_ticks) % ticks_per_beat <= 2 * beat_window_ticks)
+  claim (result is :on_beat) == is_on_beat(tick)
 
   since_beat = tick % ticks_per_beat
   if min(since_beat, ticks_per_beat - since_beat) <= beat_window_ticks { return :on_beat }

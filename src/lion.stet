@@ -62,6 +62,8 @@ pub fn Lion.strain(self) -> Strain {
   strain_at(@span())
 }
 
+pub spec fn Lion.has_lost(self) -> Bool { @outcome is some(:torn | :tripped | :missed_pole(_)) }
+
 fn judge(course: Course, head: Dancer, tail: Dancer) -> Outcome? {
   span = head.position() - tail.position()
   if strain_at(span) == tearing_strain { return :torn }
@@ -94,6 +96,20 @@ pub fn Lion.tap(edit self, half: Half, leap: Leap) {
 // Moves on by one tick, and returns the leaps that the head and the tail have just landed safely.
 pub fn Lion.tick(edit self) -> [Leap?; 2] {
   claim if old @outcome is not none { identical(self, old self) }
+
+  // A leap is reported just if it ended in this tick, and nothing tore and nobody fell.
+  claim every half: Half {
+    dancer = (old self).dancer(half)
+    has_landed = dancer.ticks_to_land == 1 and not @has_lost()
+    if has_landed { result[Int(half)] == dancer.leap } else { result[Int(half)] is none }
+  }
+
+  // So nobody is applauded for landing on thin air.
+  claim if result[0] is not none {
+    @course.has_pole(old @head.slot) or old @head.slot == @course.lettuce()
+  }
+
+  claim if result[1] is not none { @course.has_pole(old @tail.slot) }
 
   if @outcome is not none { return [none, none] }
   landings = [@head.fly(), @tail.fly()]

@@ -1,7 +1,7 @@
 // One lion on one course, in time with the drum and in front of the crowd. This is where real time
 // becomes ticks, so the dance doesn't depend on how often the screen is drawn.
 import ./course { Course, Level }
-import ./crowd { Crowd }
+import ./crowd { Crowd, is_on_beat }
 import ./dancer { Leap, has_flown, is_unhurried, ticks_per_beat }
 import ./lion { Half, Lion }
 import ./teacher
@@ -44,8 +44,10 @@ pub fn Performance.advance_to(edit self, now: Duration) {
   due = (now - @start).ms() * @beats_per_minute() * ticks_per_beat / 1m.ms()
   while @tick < due {
     invariant @tick <= max(old @tick, due) and is_later(old self, self)
-    invariant if @performer is :player {
-      has_carried_on(old self, self, :head) and has_carried_on(old self, self, :tail)
+    invariant if @performer is :player { has_danced_on(old self, self) }
+
+    invariant if @performer is :player and @lion.outcome is none {
+      has_next_landing(old self, self, :head) and has_next_landing(old self, self, :tail)
     }
 
     @step()
@@ -54,9 +56,7 @@ pub fn Performance.advance_to(edit self, now: Duration) {
 
 fn Performance.step(edit self) {
   claim @tick == old @tick + 1 and is_later(old self, self)
-  claim if @performer is :player {
-    has_carried_on(old self, self, :head) and has_carried_on(old self, self, :tail)
-  }
+  claim if @performer is :player { has_danced_on(old self, self) }
 
   if @performer is :teacher { teacher.lead(edit @lion) }
   if @lion.outcome is not none { @ticks_since_end += 1 }
@@ -83,9 +83,7 @@ pub spec fn Performance.ticks_danced(self) -> Int { @tick - @ticks_since_end }
 pub spec fn has_waited(before: Performance, after: Performance, now: Duration) -> Bool {
   is_later(before, after)
     and after.tick == max(before.tick, before.tick_at(now))
-    and if before.performer is :player {
-      has_carried_on(before, after, :head) and has_carried_on(before, after, :tail)
-    }
+    and if before.performer is :player { has_danced_on(before, after) }
 }
 
 // Time has passed until `now`, and then this tap was made. It adds one leap to its own dancer if it
@@ -100,6 +98,7 @@ pub spec fn has_tapped(
   is_later(before, after)
     and after.tick == max(before.tick, before.tick_at(now))
     and has_carried_on(before, after, half.other())
+    and is_fairly_applauded(before, after)
     and if after.lion.outcome is none and before.is_ready(half, now) {
       after.lion.dancer(half).destination() == before.lion.dancer(half).destination() + leap.slots
         and after.lion.dancer(half).ticks_to_stop() == leap.ticks()
@@ -133,4 +132,38 @@ pub spec fn is_later(before: Performance, after: Performance) -> Bool {
 spec fn has_carried_on(before: Performance, after: Performance, half: Half) -> Bool {
   ticks = after.ticks_danced() - before.ticks_danced()
   has_flown(before.lion.dancer(half), after.lion.dancer(half), ticks)
+}
+
+spec fn has_danced_on(before: Performance, after: Performance) -> Bool {
+  has_carried_on(before, after, :head)
+    and has_carried_on(before, after, :tail)
+    and is_fairly_applauded(before, after)
+}
+
+// The applause has risen if a dancer has landed safely on the beat, and otherwise it's the same.
+spec fn is_fairly_applauded(before: Performance, after: Performance) -> Bool {
+  // The tick of a tear or a fall doesn't count.
+  safe_ticks = after.ticks_danced()
+    - before.ticks_danced()
+    - if after.lion.has_lost() { 1 } else { 0 }
+  if before.lands_on_beat(:head, safe_ticks) or before.lands_on_beat(:tail, safe_ticks) {
+    after.crowd.applause > before.crowd.applause
+  } else {
+    after.crowd.applause == before.crowd.applause
+  }
+}
+
+// With no more taps a dancer has at most two landings to come: this leap's, and a kept tap's. This
+// says whether one of them is on a beat within so many ticks.
+spec fn Performance.lands_on_beat(self, half: Half, ticks: Int) -> Bool {
+  dancer = @lion.dancer(half)
+  (0 < dancer.ticks_to_land <= ticks and is_on_beat(@tick + dancer.ticks_to_land))
+    or (0 < dancer.ticks_to_stop() <= ticks and is_on_beat(@tick + dancer.ticks_to_stop()))
+}
+
+// This dancer's next landing is the first of those two, or the second once that one has passed.
+spec fn has_next_landing(before: Performance, after: Performance, half: Half) -> Bool {
+  to_first = before.lion.dancer(half).ticks_to_land - (after.tick - before.tick)
+  dancer = after.lion.dancer(half)
+  dancer.ticks_to_land == if to_first > 0 { to_first } else { dancer.ticks_to_stop() }
 }

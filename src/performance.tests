@@ -22,6 +22,22 @@ test "a fall on the beat isn't applauded" {
   expect performance.crowd.applause == 0 and performance.ticks_since_end == 100
 }
 
+test "a safe landing isn't applauded if the other dancer falls at the same moment" {
+  var performance = Performance.new(:player, course_of("="), level: 4, applause: 0, now: 0s)
+  performance.tap(:head, :short, 0s)
+  performance.tap(:tail, :short, 0s)
+  performance.advance_to(1s)
+  expect performance.lion.outcome == :missed_pole(:head) and performance.crowd.applause == 0
+}
+
+test "the leap that wins the lettuce is applauded" {
+  var performance = Performance.new(:player, course_of(""), level: 4, applause: 0, now: 0s)
+  performance.tap(:head, :long, 0s)
+  performance.tap(:tail, :short, 0s)
+  performance.advance_to(5s)
+  expect performance.lion.outcome == :won and performance.crowd.applause == 10 + 25
+}
+
 test "the frame rate makes no difference" (frames: List<u8>) {
   var smooth = started(:teacher), jerky = started(:teacher), now = 10s
   for frame in frames {
