@@ -52,6 +52,19 @@ pub fn Game.tap(edit self, half: Half, leap: Leap, now: Duration) {
 
 // Starts the next course after a win, or else a new run. It does nothing in the middle of a dance.
 pub fn Game.go_on(edit self, now: Duration) {
+  spec last = old @performance
+  claim if last.performer is :player and last.lion.outcome is none { identical(self, old self) }
+
+  // Only a win of the player's own carries a run on.
+  claim if last.performer is :teacher or last.lion.has_lost() {
+    @performance.level == 1 and @performance.crowd.applause == 0
+  }
+
+  claim if last.performer is :player and last.lion.outcome == :won {
+    @performance.level == min(last.level + 1, top_level)
+      and @performance.crowd.applause == last.crowd.applause
+  }
+
   if @is_demonstration() { return @start_course(level: 1, applause: 0, now: now) }
   outcome = @performance.lion.outcome else return
   match outcome {
