@@ -32,8 +32,8 @@
   applause is never taken away. It carries over to the run's next course, but the streak doesn't.
 - Level 1 has 16 poles at 96 beats a minute. Each level adds 4 poles and 8 beats a minute, up to
   level 8, which then repeats with new courses.
-- Every course starts with three narrow gaps, and has at most five in a row. Before level 3, no two
-  wide gaps between poles follow each other.
+- Every course starts with three narrow gaps, and has at most five in a row, not counting the one
+  that the lion starts astride. Before level 3, no two wide gaps between poles follow each other.
 - Space and Enter do nothing in the middle of a dance.
 - The strain meter is put away after a win, when nothing can tear.
 - The best applause is kept until the program ends. Nothing is saved.

@@ -25,6 +25,13 @@ test "every course starts gently, and has wide gaps" (seed: Int, level: Level) {
   expect sketch.count("|") == 12 + 4 * level
 }
 
+test "a course has at most five narrow gaps in a row" (seed: Int, level: Level) {
+  ahead_of_tail = laid_out(seed, level).sketch()[1..]
+  expect not ahead_of_tail.contains("|".repeat(7))
+}
+
+test "poles come in every height" { expect laid_out(1, top_level).slots.has(Height(each(0..=4))) }
+
 test "wide gaps don't follow each other in the first two levels" (seed: Int) {
   expect not laid_out(seed, each(1, 2)).sketch().contains(" | ")
 }

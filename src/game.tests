@@ -51,6 +51,15 @@ test "a tear or a fall ends the run, and only its record is kept" {
   expect game.best() == applause and applause > 0
 }
 
+test "a new run has a new course" {
+  var game = started()
+  first = game.performance.lion.course
+  game.tap(:tail, :short, 0s)
+  game.advance_to(1s)
+  game.go_on(1s)
+  expect game.performance.level == 1 and game.performance.lion.course.slots != first.slots
+}
+
 test "a dance can't be restarted by accident" {
   var game = started()
   game.tap(:head, :short, 0s)

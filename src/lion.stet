@@ -134,6 +134,13 @@ pub proof fn tail_cannot_wait(lion: Lion) {
   claim lion.tail.slot >= lion.head.slot - Leap.long.slots
 }
 
+// These are the distances that README.md gives: a tear at two and a half gaps, and a trip at under
+// half of one.
+pub proof fn distance_decides(lion: Lion) {
+  claim (lion.outcome == :torn) == (2 * lion.span() >= 5 * units_per_slot)
+  claim (lion.outcome == :tripped) == (2 * lion.span() < units_per_slot)
+}
+
 // Nobody stands on thin air while the dance goes on, and it's won only from the last pole.
 pub proof fn feet_are_on_poles(lion: Lion) {
   claim if lion.outcome is none and not lion.tail.is_airborne() {
