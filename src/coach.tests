@@ -14,6 +14,13 @@ test "the coach talks the player over a wide gap" {
   expect advice(performance).contains("both hands")
 }
 
+test "no key is lit for a dancer whose last leap has begun" {
+  var performance = Performance.new(:player, course_of(""), level: 1, applause: 0, now: 0s)
+  performance.tap(:head, :long, 0s)
+  performance.tap(:tail, :short, 0s)
+  expect hint_for(performance, each(Half.all)) is none
+}
+
 test "there's no help after the first level" {
   performance = Performance.new(:player, course_of("=-"), level: 2, applause: 0, now: 0s)
   expect hint_for(performance, each(Half.all)) is none and advice(performance) == ""

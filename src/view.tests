@@ -26,6 +26,15 @@ fn Player.slots(self) -> (Int, Int) {
   (@game.performance.lion.head.slot, @game.performance.lion.tail.slot)
 }
 
+// Returns the keys in the bottom row that are on gold.
+fn Player.lit_keys(edit self) -> Text {
+  rows = @frame().runs()
+  rows[rows.size - 1]
+    .filter(run => run.style.background == :numbered(220))
+    .map(run => "{run.text.trim()}")
+    .join("")
+}
+
 test "each key launches its own dancer, and no other key does" {
   (typed, slots) = each(("f", (2, 0)), ("d", (3, 0)), ("j", (1, 1)), ("k", (1, 2)), ("x", (1, 0)))
   var player = Player()
@@ -61,6 +70,7 @@ test "the meter shows the lion's own strain, and is full just when the cloth tea
     screen = player.frame().text()
     lion = player.game.performance.lion
     expect screen.contains(" {lion.strain()}%")
+    expect screen.lines()[0].count("█") == lion.strain() * 16 / 100
     expect screen.contains("100%") == (lion.outcome == :torn)
     expect screen.contains("░") == (lion.outcome != :torn)
     expect screen.contains("The cloth tore") == (lion.outcome == :torn)
@@ -95,6 +105,54 @@ test "a fall is explained, and Space starts again" {
   expect player.frame().text().contains("The tail ran into the head")
   player.press(" ")
   expect player.slots() == (1, 0) and not player.frame().text().contains("The tail ran")
+}
+
+test "a leap into a gap is blamed on the dancer who made it" {
+  (typed, news) = each(("fj", "The head leapt where"), ("dk", "The tail leapt where"))
+  var player = Player()
+  player.press(" ")
+  while player.lit_keys() == "FJ" { player.press("fj", then: 625ms) }
+  player.press(typed, then: 2s)
+  expect player.frame().text().contains(news)
+}
+
+test "the best applause stays on the screen in the next run" {
+  var player = Player()
+  player.press(" fj", then: 1s)
+  player.press("j", then: 1s)
+  player.press(" ")
+  screen = player.frame().text()
+  expect screen.contains("Level 1  Best 20 ") and screen.contains("Applause 0 ")
+}
+
+test "Enter starts as Space does, and a capital Q quits" {
+  var player = Player()
+  player.press("\r")
+  expect not player.game.is_demonstration() and not player.session.has_quit()
+  player.press("Q")
+  expect player.session.has_quit()
+}
+
+test "each key is labeled with its dancer and its leap" {
+  var player = Player()
+  screen = player.frame().text()
+  expect screen.contains("HEAD  D  long  F  short") and screen.contains("J  short  K  long TAIL")
+}
+
+test "a player who just presses the lit keys wins the first course" {
+  var player = Player()
+  player.press(" ")
+  for _ in 0..15 { player.press(player.lit_keys(), then: 1250ms) }
+  expect player.frame().text().contains("The lion has the lettuce!")
+}
+
+test "the screen catches up with the drum every 25 ms" {
+  var player = Player()
+  player.press(" ")
+  for frame in 1..=25 {
+    player.press("", then: 25ms)
+    expect player.game.performance.tick == 4 * frame
+  }
 }
 
 test "the first screen says how to play" {
