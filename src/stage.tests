@@ -2,6 +2,7 @@
 // paints and distances are written out, so that they share no mistake with the code that draws.
 import random
 import ./course { Level, lay_out }
+import ./dancer { Leap }
 import ./helpers { course_of, pixels_of }
 
 // At level 4 a beat is half a second.
@@ -13,11 +14,15 @@ const head_column = 44
 // From gold to red.
 const cloth_paints: [Paint] = [220, 214, 208, 202, 196]
 const shoe_paint: Paint = 160
+const horn_paint: Paint = 160
+const open_eye_paint: Paint = 29
 const pole_paint: Paint = 60
 const pole_top_paint: Paint = 153
 const leaf_paints: [Paint] = [118, 34]
 const struck_drum_paint: Paint = 196
 const spark_paint: Paint = 227
+const confetti_paint: Paint = 154
+const quiet_face_paint: Paint = 95
 
 fn started(gaps: Str) -> Performance {
   Performance.new(:player, course_of(gaps), level: 4, applause: 0, now: 0s)
@@ -177,6 +182,56 @@ test "the sparks close in steadily, and a tap as they reach the drum is applaude
       == [34 - away, 35 - away, 45 + away, 46 + away]
     if away <= 2 { expect is_applauded(tick) }
   }
+}
+
+test "the cloth is as long as the dancers are apart, even in the air" {
+  var performance = started("=-")
+  performance.tap(:head, :long, 0s)
+  for tick in 0..=240 by 5 {
+    performance.advance_to(tick_time * tick)
+    if tick == 140 { performance.tap(:tail, :short, tick_time * tick) }
+    end = columns_with(seen(performance), cloth_paints, top: 0, bottom: 27).last()
+    expect end == column_of(performance, performance.lion.tail.position()) + 3
+  }
+}
+
+// Returns the row of the tip of the lion's horn.
+fn horn_row(performance: Performance) -> Int? {
+  picture = seen(performance)
+  for y in 0..picture.height {
+    if picture.at(head_column - 4, y) == horn_paint { return y }
+  }
+
+  none
+}
+
+test "the head rises as it leaps, and drops to the ground if it misses the pole" {
+  (gaps, last_row) = each(("-", 9), ("=", 28))
+  var performance = started(gaps)
+  performance.tap(:head, :short, 250ms)
+  expect horn_row(performance) == 9
+  performance.advance_to(500ms)
+  expect horn_row(performance) == 5
+  performance.advance_to(2250ms)
+  expect horn_row(performance) == last_row
+}
+
+test "the lion blinks twice at the end of the fourth beat" {
+  (tick, is_open) = each((325, true), (340, false), (360, true), (380, false), (395, true))
+  var performance = started("-")
+  performance.advance_to(tick_time * tick)
+  expect (seen(performance).at(head_column - 6, 12) == open_eye_paint) == is_open
+}
+
+test "confetti flies and the whole crowd cheers for a win, and not for a fall" {
+  leap = each(Leap.all)
+  var performance = started("")
+  performance.tap(:head, leap, 0s)
+  performance.tap(:tail, :short, 0s)
+  performance.advance_to(5s)
+  picture = seen(performance)
+  expect columns_with(picture, [confetti_paint], top: 0, bottom: 41).is_empty() == (leap is :short)
+  expect columns_with(picture, [quiet_face_paint], top: 0, bottom: 41).is_empty() == (leap is :long)
 }
 
 test "a terminal with twice the room shows the same scene, twice as large" {
