@@ -65,7 +65,6 @@ pub fn uneven_hands_can_cross(edit game: Game, start: Duration, moves: [Move]) {
   for made, move in moves {
     invariant is_later(started, game.performance)
     invariant is_poised(game.performance.lion) and game.performance.lion.tail.slot >= made
-    invariant game.performance.lion.outcome is none
     invariant game.performance.tick
       == started.tick_at(if made == 0 { start } else { moves[made - 1].rests_until })
 
@@ -85,16 +84,16 @@ fn make_move(edit game: Game, move: Move) {
 
   taps = move.taps
   spec begun = game.performance
-  prove 0
-      <= begun.tick_at(taps.frame_at) - begun.tick_at(taps.first_at)
-      <= begun.tick_at(taps.second_at) - begun.tick_at(taps.first_at)
-      < 50 by {
+  spec first = begun.tick_at(taps.first_at)
+  spec second = begun.tick_at(taps.second_at)
+
+  // At every tempo, the taps are under half a beat apart, which is what the cloth has to spare.
+  prove first <= begun.tick_at(taps.frame_at) <= second < first + ticks_per_beat / 2 by {
     cases begun.level
   }
 
-  prove begun.tick_at(move.rests_until) - begun.tick_at(taps.second_at) >= 200 by {
-    cases begun.level
-  }
+  // And the wait outlasts a long leap.
+  prove begun.tick_at(move.rests_until) >= second + Leap.long.ticks() by { cases begun.level }
 
   game.tap(taps.first, game.next_leap(taps.first), taps.first_at)
   game.advance_to(taps.frame_at)

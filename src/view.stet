@@ -26,19 +26,11 @@ pub fn show(edit game: Game) {
 
 // Returns false if the game has no use for the event.
 fn handle(edit game: Game, event: tui.Event) -> Bool {
-  // Each press of a dancing key is exactly one tap, of that key's dancer and leap, timed as it's
-  // read.
-  claim Game.tap.calls.size
-    == if event is :key(:char(pressed), :plain) and keys.move_for(pressed) is not none {
-      1
-    } else {
-      0
-    }
-
+  // Each press of a dancing key is one tap, of that key's dancer and leap, timed as it's read.
+  spec move = if event is :key(:char(pressed), :plain) { keys.move_for(pressed) } else { none }
+  claim Game.tap.calls.size == if move is none { 0 } else { 1 }
   claim before Game.tap(_, tapped_half, tapped_leap, now) {
-    event is :key(:char(pressed), :plain)
-      and keys.move_for(pressed) == (tapped_half, tapped_leap)
-      and last ui.elapsed returned now
+    move == (tapped_half, tapped_leap) and last ui.elapsed returned now
   }
 
   :key(key, :plain) = event else return false
