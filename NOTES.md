@@ -1,6 +1,9 @@
 # Notes
 
 ## Open questions
+- **Should a tap count while its dancer has more than half a beat to fly?** It doesn't here, so that
+  a key that bounces makes one leap. So if both hands tap together when only one dancer is that near
+  to landing, only that dancer's tap counts. Neither tap is ever lost because of the other.
 - **Must the tail leave strictly after the head at a wide gap?** Taps that are nearly simultaneous
   have to work in either order, so the tail may also leave a moment first. What it can't do is wait
   for the head to land.

@@ -31,21 +31,42 @@ On the first level, the keys that you need next are lit.
 
 ## What's proved
 
-- Every course can be crossed to the lettuce, with no tear or fall, by the taps that a player has.
-  The proof's dancer has perfect timing. That sloppier timing will do is only tested.
-- The lion's strain is 100% when the cloth has torn, and at no other time, and the meter's bar is
-  full at 100% alone. That the screen shows this strain, in the meter and the cloth, is only tested.
-- Two taps at the same instant, one from each hand, each do what they would have done alone, in
-  either order. Taps a little apart, and reading them from the keyboard, are only tested.
-- One tap launches a standing dancer, and each tick of the flight brings them nearer to landing with
-  no further input.
-- The head can't land a long leap with the cloth whole while the tail waits on a pole behind it.
-- While the dance goes on, nobody stands where there's no pole, except for a head that hangs from the
-  lettuce. Once it's over, no tap or wait changes how it ended.
-- The crowd's applause goes up when it's told of a landing on the beat, and at no other time. Telling
-  it of the right landings, and how much each earns, are only tested.
+The proofs start at a key that the terminal library has decoded, and stop where drawing begins.
 
-The tempo, the levels, the coaching and all of the drawing are only tested.
+- **Every course can be crossed** to the lettuce, with no tear or fall. It takes no precision: leap
+  each dancer to the next pole, with either hand first and the other within 190 ms, wait 1.25 seconds
+  or more, and repeat. Crossing without those waits, up to a fifth of a beat off, is only tested.
+- **Both hands count,** in either order and however close together, unless the dance has ended. A tap
+  adds one leap to its own dancer, and does nothing to the other. It's ignored only if its own dancer
+  has more than half a beat still to fly, or is the head and is bound for the lettuce.
+- **Each press of D, F, J or K is one tap,** of the dancer and leap in the table above, timed as it's
+  handled. That every key typed gets that far is only tested.
+- **One tap is a whole move.** With no more input, the dancer lands one or two beats later, unless
+  the dance ends first.
+- **The strain is 100% when the cloth has torn,** which is at two and a half gaps, and at no other
+  time. Until a win, the meter and the cloth are both given that strain to draw, and the meter's bar
+  is full at 100% alone. The digits, colors and sag that they make of it are only tested.
+- **The tail can't wait at a wide gap.** The head can't land a long leap with the cloth whole while
+  the tail is still on a pole behind it.
+- **Nobody stands where there's no pole** while the dance goes on, except for a head that hangs from
+  the lettuce. The tail trips at under half a gap, and at no other distance.
+- **A tear or a fall ends the run.** No tap or wait changes how a dance ended or its applause, and
+  the next course is at level 1 with none. A win keeps the applause and goes up a level, as far as
+  level 8. A dance can't be restarted midway.
+- **Your applause rises when a dancer lands safely on the beat,** and otherwise stays the same
+  throughout a course. How much each landing earns is only tested.
+
+Laying out a course and the teacher's crossing of it are also proved not to crash. Elsewhere, an
+overflow or a bad index that the compiler can't rule out is checked at run time.
+
+## What's only tested
+
+- **The drawing.** Tests read the pixels of an 80 by 24 screen back, and compare them with the dance:
+  the poles are the course's, the dancers stand on them, the cloth reddens and parts with the strain,
+  the lettuce hangs a long leap from the last pole, and a tap on the drum's pulse is applauded. A
+  stage of twice that size shows the same scene. Other sizes are just tested not to crash.
+- **The tempo, the levels and the coaching,** including that the lit keys win a first course.
+- **The terminal:** reading keys, quitting, signals and putting the screen back.
 
 ## The files in src/
 
@@ -54,5 +75,6 @@ The tempo, the levels, the coaching and all of the drawing are only tested.
 | course, dancer, lion | The poles, one dancer's leaps, and the tears, falls and wins of the pair |
 | teacher | The dancer who gives the demonstration, and the proof that a course can be crossed |
 | crowd, performance, game | Applause, real time and tempo, and the levels of a run |
+| promises | Proofs about several taps and frames in a row, as a player makes them |
 | picture, costume, street, finale, stage | Pixels, and the scene that's painted with them |
 | coach, captions, keys, view, main | The text, the keyboard and the terminal |
