@@ -146,6 +146,18 @@ test "a player who just presses the lit keys wins the first course" {
   expect player.frame().text().contains("The lion has the lettuce!")
 }
 
+test "the lit keys are safe to press on the beat after the head leaps a wide gap" {
+  var player = Player()
+  player.press(" ")
+  while player.lit_keys() == "FJ" { player.press("fj", then: 625ms) }
+  player.press("dj", then: 625ms)
+
+  // The tail has landed, and the head has a beat still to fly.
+  player.press(player.lit_keys(), then: 3s)
+  expect player.game.performance.lion.outcome is none
+  expect player.lit_keys() == "FK"
+}
+
 test "the screen catches up with the drum every 25 ms" {
   var player = Player()
   player.press(" ")
