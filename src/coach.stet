@@ -6,6 +6,11 @@ import ./teacher { leap_from }
 
 // Returns the leap that would take this dancer on to the next pole, or none if there's no help.
 pub fn hint_for(performance: Performance, half: Half) -> Leap? {
+  // A lit key counts, however soon or late it's pressed.
+  claim if result is not none {
+    every now: Duration { performance.is_ready(half, now) }
+  }
+
   lion = performance.lion
   if performance.level > 1 or lion.outcome is not none { return none }
 

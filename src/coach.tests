@@ -1,3 +1,5 @@
+import random
+import ./course { lay_out }
 import ./helpers { course_of }
 
 test "the coach talks the player over a wide gap" {
@@ -24,4 +26,25 @@ test "no key is lit for a dancer whose last leap has begun" {
 test "there's no help after the first level" {
   performance = Performance.new(:player, course_of("=-"), level: 2, applause: 0, now: 0s)
   expect hint_for(performance, each(Half.all)) is none and advice(performance) == ""
+}
+
+test "the lit keys win, whenever they're pressed and whichever hand is first" (seed: Int) {
+  var rng = random.new(seed), now = 0s
+  var performance = Performance.new(:player, lay_out(edit rng, 1), level: 1, applause: 0, now: now)
+
+  // Anything from a player who hardly looks up to one who lets every leap end.
+  longest_wait_ms = each(30, 700, 1500)
+  while performance.lion.outcome is none and now < 2m {
+    first = Half.all[rng.below(2)]
+    lit = [first, first.other()].map(half => (half, hint_for(performance, half)))
+    for (half, hint) in lit {
+      now += 1ms * rng.below(60)
+      if hint is some(leap) { performance.tap(half, leap, now) }
+    }
+
+    now += 1ms * rng.below(longest_wait_ms)
+    performance.advance_to(now)
+  }
+
+  expect performance.lion.outcome == :won
 }
