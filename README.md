@@ -27,7 +27,7 @@ Space or Enter starts, and Q quits. The lion faces left, so each half is on its 
 - **The lettuce is a long leap from the last pole.** Taking it leads to a longer, faster course. A
   tear or a fall ends the run.
 
-On the first level, the keys that you need next are lit.
+On the first level, the keys that you need light up as soon as you can press them.
 
 ## What's proved
 

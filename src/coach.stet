@@ -1,22 +1,35 @@
 // The help that a player gets on the first level.
 import ./dancer { Leap }
-import ./lion { Half }
+import ./lion { Half, Lion }
 import ./performance { Performance }
 import ./teacher { leap_from }
 
-// Returns the leap that would take this dancer on to the next pole, or none if there's no help.
+// Returns the leap whose key is lit for this dancer, if any.
 pub fn hint_for(performance: Performance, half: Half) -> Leap? {
   // A lit key counts, however soon or late it's pressed.
   claim if result is not none {
     every now: Duration { performance.is_ready(half, now) }
   }
 
+  if is_due(performance.lion, half) { next_leap(performance, half) } else { none }
+}
+
+// A dancer who has been left behind goes alone. Otherwise they go together, since one who leapt
+// while the other couldn't would trip or tear.
+fn is_due(lion: Lion, half: Half) -> Bool {
+  if not lion.dancer(half).is_ready() { return false }
+  tail_next = lion.tail.slot + leap_from(lion.course, lion.tail.slot).slots
+  if lion.head.slot > tail_next { return half is :tail }
+  if lion.head.slot < tail_next { return half is :head }
+
+  other = lion.dancer(half.other())
+  other.is_ready() or other.early_tap is not none
+}
+
+// Returns the leap that would take this dancer on to the next pole, or none if there's no help.
+fn next_leap(performance: Performance, half: Half) -> Leap? {
   lion = performance.lion
   if performance.level > 1 or lion.outcome is not none { return none }
-
-  // Once the head is a pole ahead of the tail's next one, going on alone would tear the cloth.
-  tail_next = lion.tail.slot + leap_from(lion.course, lion.tail.slot).slots
-  if half is :head and lion.head.slot > tail_next { return none }
 
   slot = lion.dancer(half).slot
   goal = if half is :head { lion.course.lettuce() } else { lion.course.last_pole() }
@@ -25,11 +38,11 @@ pub fn hint_for(performance: Performance, half: Half) -> Leap? {
 
 pub fn advice(performance: Performance) -> Str {
   lion = performance.lion
-  head_leap = hint_for(performance, :head)
-  tail_leap = hint_for(performance, :tail) else return ""
+  head_leap = next_leap(performance, :head)
+  tail_leap = next_leap(performance, :tail) else return ""
   if lion.head.slot - lion.tail.slot > 2 { return "Now the tail, before the head lands!" }
   if tail_leap is :long {
-    return "The tail has a wide gap to cross. Leap with both hands at once."
+    return "The tail has a wide gap to cross. When both keys light, tap them at once."
   }
 
   if lion.head.slot - lion.tail.slot == 2 { return "Bring the tail up." }

@@ -12,8 +12,21 @@ test "the coach talks the player over a wide gap" {
   expect hint_for(performance, :head) is none
 
   performance.tap(:tail, :short, 625ms)
+  expect hint_for(performance, :head) is none and hint_for(performance, :tail) is none
+  expect advice(performance).contains("When both keys light, tap them at once")
+
+  performance.advance_to(940ms)
   expect hint_for(performance, :head) == :short and hint_for(performance, :tail) == :long
-  expect advice(performance).contains("both hands")
+}
+
+test "once one hand has tapped, just the other's key is lit" {
+  var performance = Performance.new(:player, course_of("---"), level: 1, applause: 0, now: 0s)
+  for half in Half.all { performance.tap(half, :short, 0s) }
+
+  // One of these taps is kept for the landing, and the other comes after it.
+  first = each(Half.all)
+  performance.tap(first, :short, each(600ms, 650ms))
+  expect hint_for(performance, first) is none and hint_for(performance, first.other()) == :short
 }
 
 test "no key is lit for a dancer whose last leap has begun" {
