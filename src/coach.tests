@@ -61,3 +61,13 @@ test "the lit keys win, whenever they're pressed and whichever hand is first" (s
 
   expect performance.lion.outcome == :won
 }
+
+test "the coach doesn't say that the tail has until the head lands" {
+  var performance = Performance.new(:player, course_of("=-"), level: 1, applause: 0, now: 0s)
+  expect advice(performance) == "Wide gap! Leap long, and bring the tail within a beat."
+  performance.tap(:head, :long, 0s)
+  expect advice(performance) == "Now the tail, before the cloth tears!"
+
+  performance.tap(:tail, :short, 1s)
+  expect performance.lion.head.is_airborne() and performance.lion.outcome == :torn
+}
