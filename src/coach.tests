@@ -71,3 +71,38 @@ test "the coach doesn't say that the tail has until the head lands" {
   performance.tap(:tail, :short, 1s)
   expect performance.lion.head.is_airborne() and performance.lion.outcome == :torn
 }
+
+// Says whether the tail still has time, by the deadline that these words of advice give.
+fn is_in_time(words: Str, lion: Lion, ticks_since_head: Int) -> Bool {
+  if words.contains("within a beat") { return ticks_since_head <= 100 }
+  if words.contains("before the cloth tears") { return lion.outcome != :torn }
+  if words.contains("at once") { return ticks_since_head <= 20 }
+
+  // With no deadline, a player would take the head's landing for one.
+  lion.head.is_airborne()
+}
+
+test "a tail that meets the coach's deadline is safe" {
+  // The head leaps a wide gap, or leaps on while the tail has one to cross.
+  (gaps, is_astride) = each(("=-", false), ("", false), ("=-", true), ("==", true), ("=", true))
+  var performance = Performance.new(:player, course_of(gaps), level: 1, applause: 0, now: 0s)
+  if is_astride {
+    performance.tap(:head, :long, 0s)
+    performance.tap(:tail, :short, 0s)
+  }
+
+  performance.advance_to(5s)
+  before = advice(performance)
+  performance.tap(:head, next_leap(performance, :head) else panic("it has no leap"), 5s)
+  words = each(before, advice(performance))
+  tail_leap = next_leap(performance, :tail) else panic("it has no leap")
+
+  // At level 1 a tick is 6.25 ms, and the extra millisecond makes up for rounding.
+  ticks = each(0..200)
+  now = 5001ms + 6250us * ticks
+  performance.advance_to(now)
+  if not is_in_time(words, performance.lion, ticks) { return }
+  performance.tap(:tail, tail_leap, now)
+  performance.advance_to(10s)
+  expect performance.lion.outcome is none | some(:won)
+}
