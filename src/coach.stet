@@ -40,14 +40,14 @@ pub fn advice(performance: Performance) -> Str {
   lion = performance.lion
   head_leap = next_leap(performance, :head)
   tail_leap = next_leap(performance, :tail) else return ""
-  if lion.head.slot - lion.tail.slot > 2 { return "Now the tail, before the head lands!" }
+  if lion.head.slot - lion.tail.slot > 2 { return "Now the tail, before the cloth tears!" }
   if tail_leap is :long {
     return "The tail has a wide gap to cross. When both keys light, tap them at once."
   }
 
   if lion.head.slot - lion.tail.slot == 2 { return "Bring the tail up." }
   if head_leap == :long {
-    return "Wide gap! Leap long, and bring the tail while the head is in the air."
+    return "Wide gap! Leap long, and bring the tail within a beat."
   }
 
   "Tap the lit keys on the drumbeat, together or the head first."
