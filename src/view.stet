@@ -33,6 +33,9 @@ fn handle(edit game: Game, event: tui.Event) -> Bool {
     move == (tapped_half, tapped_leap) and last ui.elapsed returned now
   }
 
+  // Only Space or Enter moves on, so a tap that comes too late can't wipe out how a dance ended.
+  claim before Game.go_on(_, _) { event is :key(:char(' ') | :enter, :plain) }
+
   :key(key, :plain) = event else return false
   match key {
     :char('q' | 'Q') => ui.quit()
