@@ -141,6 +141,16 @@ pub proof fn distance_decides(lion: Lion) {
   claim (lion.outcome == :tripped) == (2 * lion.span() < units_per_slot)
 }
 
+// The strain is a fair warning. It's nothing up to one gap, and then it's the share of the other
+// one and a half that has been used, rounded down.
+pub proof fn strain_rises_evenly(lion: Lion) {
+  spec stretch = lion.span() - units_per_slot
+  claim if stretch <= 0 { lion.strain() == 0 }
+  claim if stretch > 0 and lion.outcome != :torn {
+    3 * lion.strain() <= 2 * stretch < 3 * (lion.strain() + 1)
+  }
+}
+
 // Nobody stands on thin air while the dance goes on, and it's won only from the last pole.
 pub proof fn feet_are_on_poles(lion: Lion) {
   claim if lion.outcome is none and not lion.tail.is_airborne() {
