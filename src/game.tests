@@ -1,3 +1,4 @@
+import ./course { Course }
 import ./teacher { leap_from }
 
 fn started() -> Game {
@@ -27,13 +28,14 @@ test "the demonstration ignores taps, repeats, and sets no record" {
   expect game.is_demonstration() and game.performance.lion.outcome is none
 }
 
-test "a win leads to a faster course, up to the top level, and keeps the applause" {
+test "a win leads to a longer, faster course, up to the top level, and keeps the applause" {
   var game = started(), now = 0s
   for level in [2, 3, 4, 5, 6, 7, 8, 8] {
     game.dance_well(edit now)
     applause = game.performance.crowd.applause
     game.go_on(now)
     expect game.performance.level == level and game.performance.crowd.applause == applause
+    expect game.performance.lion.course.slots.count(slot => slot is not none) == 12 + 4 * level
   }
 
   expect game.performance.beats_per_minute() == 152
@@ -49,6 +51,23 @@ test "a tear or a fall ends the run, and only its record is kept" {
   game.go_on(now + 2s)
   expect game.performance.level == 1 and game.performance.crowd.applause == 0
   expect game.best() == applause and applause > 0
+
+  // A worse run doesn't replace the record.
+  game.tap(:tail, :short, now + 2s)
+  game.advance_to(now + 4s)
+  game.go_on(now + 4s)
+  expect game.courses_played == 4 and game.best() == applause
+}
+
+fn first_course(seed: Int) -> Course {
+  var game = Game.new(seed)
+  game.go_on(0s)
+  game.performance.lion.course
+}
+
+test "the seed chooses the player's courses" {
+  expect first_course(1).slots == first_course(1).slots
+  expect first_course(1).slots != first_course(2).slots
 }
 
 test "a new run has a new course" {
