@@ -1,9 +1,14 @@
 # Notes
 
 ## Open questions
-- **Should a tap count while its dancer has more than half a beat to fly?** It doesn't here, so that
-  a key that bounces makes one leap. So if both hands tap together when only one dancer is that near
-  to landing, only that dancer's tap counts. Neither tap is ever lost because of the other.
+- **When both hands tap together but one dancer is in mid-leap, should that dancer's tap count?**
+  SPEC.md says that both must count. Here a tap is ignored while its dancer has more than half a beat
+  to fly, and the other hand's tap still counts, which can end the run. At a wide gap, tap D and J,
+  and then F and K on the next beat: only the tail leaps, and it trips unless F is tapped again. The
+  lit keys avoid this, but only level 1 has them. The alternative is to queue such a tap until its
+  dancer lands. Then a spare tap, which is forgiven today, would be a leap, and often a fall.
+- **Should a held key be ignored?** A terminal sends its repeats just like presses, so each is a tap.
+  Holding F and J down until one of them repeats ends the run.
 - **Must the tail leave strictly after the head at a wide gap?** Taps that are nearly simultaneous
   have to work in either order, so the tail may also leave a moment first. What it can't do is wait
   for the head to land.
@@ -12,17 +17,20 @@
 
 ## Rules that must always hold
 1. Every course I'm given can be crossed, to the lettuce, without tearing the costume.
-2. When I tap with both hands at nearly the same time, both taps count, in either order.
+2. When I tap with both hands at nearly the same time, both taps count, in either order. The one
+   exception is the first open question.
 3. One tap is a whole move. I never have to hold a key down.
 4. The strain that I see is the strain that tears: the cloth tears when it shows 100%, and only then.
 5. At a wide gap the tail can't wait for the head to land.
 6. A tear or a fall ends my run, and nothing that I press afterwards undoes it.
 7. Landing on the beat builds applause, and nothing else does.
+8. A lit key always counts, and pressing the lit keys together wins the first course.
 
 ## Other rules
 - A tap in the last half beat of a leap is kept, and its leap still lands one or two beats after the
   tap. An earlier tap in the air is ignored, and so is a second one while one is kept.
-- A terminal repeats a key that's held, and each repeat is a tap.
+- The two hands' keys light together, once both would count. If one dancer has been left behind, just
+  that one's key is lit.
 - Capital letters work too, so Caps Lock does no harm.
 - A long leap may skip over a pole.
 - The head can hang from the lettuce, and ignores taps there. The course is won once the tail stands
@@ -39,4 +47,5 @@
   that the lion starts astride. Before level 3, no two wide gaps between poles follow each other.
 - Space and Enter do nothing in the middle of a dance.
 - The strain meter is put away after a win, when nothing can tear.
+- With `--seed`, a course depends on its level and on how many were started before it.
 - The best applause is kept until the program ends. Nothing is saved.

@@ -22,8 +22,10 @@ Space or Enter starts, and Q quits. The lion faces left, so each half is on its 
   streak multiplies it.
 - **Keep the dancers one or two gaps apart.** The cloth tears at two and a half, which the meter
   shows as 100%. At under half a gap, the tail trips over the head.
-- **At a wide gap, don't let the tail wait.** Leap with both hands at once, or send the tail a beat
-  later, while the head is still in the air.
+- **At a wide gap, don't let the tail wait.** Leap with both hands at once, or send the tail within
+  a beat, while the head is still in the air.
+- **Let a long leap finish.** A tap is ignored until its dancer is within half a beat of landing, even
+  if the other hand's tap counts.
 - **The lettuce is a long leap from the last pole.** Taking it leads to a longer, faster course. A
   tear or a fall ends the run.
 
@@ -39,20 +41,23 @@ The proofs start at a key that the terminal library has decoded, and stop where 
 - **Both hands count,** in either order and however close together, unless the dance has ended. A tap
   adds one leap to its own dancer, and does nothing to the other. It's ignored only if its own dancer
   has more than half a beat still to fly, or is the head and is bound for the lettuce.
+- **A key is chosen for lighting only when its tap would count.** That it's the right key, and that
+  it's lit on the screen, is only tested.
 - **Each press of D, F, J or K is one tap,** of the dancer and leap in the table above, timed as it's
   handled. That every key typed gets that far is only tested.
 - **One tap is a whole move.** With no more input, the dancer lands one or two beats later, unless
   the dance ends first.
 - **The strain is 100% when the cloth has torn,** which is at two and a half gaps, and at no other
-  time. Until a win, the meter and the cloth are both given that strain to draw, and the meter's bar
-  is full at 100% alone. The digits, colors and sag that they make of it are only tested.
+  time. It rises evenly to that from 0% at one gap. Until a win, the meter and the cloth are both
+  given that strain to draw, and the meter's bar is full at 100% alone. The digits, colors and sag
+  that they make of it are only tested.
 - **The tail can't wait at a wide gap.** The head can't land a long leap with the cloth whole while
   the tail is still on a pole behind it.
 - **Nobody stands where there's no pole** while the dance goes on, except for a head that hangs from
   the lettuce. The tail trips at under half a gap, and at no other distance.
 - **A tear or a fall ends the run.** No tap or wait changes how a dance ended or its applause, and
   the next course is at level 1 with none. A win keeps the applause and goes up a level, as far as
-  level 8. A dance can't be restarted midway.
+  level 8. No key but Space or Enter moves on, and a dance can't be restarted midway.
 - **Your applause rises when a dancer lands safely on the beat,** and otherwise stays the same
   throughout a course. How much each landing earns is only tested.
 
@@ -65,7 +70,8 @@ overflow or a bad index that the compiler can't rule out is checked at run time.
   the poles are the course's, the dancers stand on them, the cloth reddens and parts with the strain,
   the lettuce hangs a long leap from the last pole, and a tap on the drum's pulse is applauded. A
   stage of twice that size shows the same scene. Other sizes are just tested not to crash.
-- **The tempo, the levels and the coaching,** including that the lit keys win a first course.
+- **The tempo, the levels and the coaching,** including that the lit keys win a first course at any
+  pace, and that the advice gives the tail a deadline that it can meet.
 - **The terminal:** reading keys, quitting, signals and putting the screen back.
 
 ## The files in src/
