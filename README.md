@@ -41,8 +41,8 @@ The proofs start at a key that the terminal library has decoded, and stop where 
 - **Both hands count,** in either order and however close together, unless the dance has ended. A tap
   adds one leap to its own dancer, and does nothing to the other. It's ignored only if its own dancer
   has more than half a beat still to fly, or is the head and is bound for the lettuce.
-- **A key is chosen for lighting only when its tap would count.** That it's the right key, and that
-  it's lit on the screen, is only tested.
+- **The first level suggests a key only when its tap would count.** That it's the right key, and is
+  lit on the screen, is only tested.
 - **Each press of D, F, J or K is one tap,** of the dancer and leap in the table above, timed as it's
   handled. That every key typed gets that far is only tested.
 - **One tap is a whole move.** With no more input, the dancer lands one or two beats later, unless
