@@ -187,3 +187,30 @@ test "the whole demonstration can be drawn, from its first leap to its feast" {
   for _ in 0..60 { player.press("", then: 370ms) }
   expect player.game.is_demonstration()
 }
+
+// On the first course of seed 7, this starts the dance at beat 0, makes five short leaps and leaps
+// the wide gap on beat 6. It stops there.
+fn Player.approach(edit self) {
+  @press(" ", then: beat)
+  for _ in 1..=5 { @press("fj", then: beat) }
+  @press("dj")
+}
+
+const beat = 625ms
+
+// Expects that the lion has just landed past the first wide gap, with every landing applauded.
+fn Player.expect_crossed(edit self) {
+  lion = @game.performance.lion
+  expect lion.outcome is none and (lion.head.position(), lion.tail.position()) == (900, 800)
+  expect @game.performance.crowd.last_landing_tick == 900
+  screen = @frame().text()
+  expect screen.contains("Applause 315 ") and screen.contains(" 0%")
+}
+
+test "both hands count on the beat after the head leaps a wide gap" {
+  var player = Player()
+  player.approach()
+  player.press("", then: beat)
+  player.press(each("fk", "kf"), then: 2 * beat)
+  player.expect_crossed()
+}
