@@ -1,3 +1,4 @@
+import random
 import ./helpers { course_of }
 
 // At level 4 a beat is half a second.
@@ -54,4 +55,104 @@ test "the teacher lands every leap on the beat" {
   var performance = started(:teacher)
   performance.advance_to(14s)
   expect performance.lion.outcome == :won and performance.crowd.streak == 10
+}
+
+// The rest is a plain model of README.md's rules for taps. It shares no code with the dance.
+
+// The last leap that a dancer has been given, and the ticks on which it starts and ends.
+data Plan { from: Int, to: Int, takes_off: Int = 0, lands: Int = 0 }
+
+type ModelVerdict = counts | too_soon | refused
+
+data ModelTap { half: Half, slots: Int, ms: Int, verdict: ModelVerdict, is_paired: Bool = false }
+
+type Model {
+  lettuce: Int,
+  plans: [Plan; 2] = [Plan { from: 1, to: 1 }, Plan { from: 0, to: 0 }],
+  taps: List<ModelTap> = [],
+}
+
+fn Model.is_bound_for_lettuce(self, half: Half) -> Bool {
+  half is :head and @plans[0].to == @lettuce
+}
+
+// The leap is timed from `tick`, and can't start before the last one has landed.
+fn Model.add_leap(edit self, tap: ModelTap, tick: Int) {
+  last = @plans[Int(tap.half)]
+  @plans[Int(tap.half)] = Plan {
+    from: last.to,
+    to: last.to + tap.slots,
+    takes_off: max(tick, last.lands),
+    lands: tick + 100 * tap.slots,
+  }
+}
+
+fn Model.tap(edit self, half: Half, leap: Leap, ms: Int, tick: Int) {
+  plan = @plans[Int(half)]
+  verdict: ModelVerdict = if plan.takes_off > tick or @is_bound_for_lettuce(half) {
+    :refused
+  } else if plan.lands - tick > 50 {
+    :too_soon
+  } else {
+    :counts
+  }
+
+  var tap = ModelTap { half, slots: if leap is :short { 1 } else { 2 }, ms, verdict }
+  if verdict is :counts { @add_leap(tap, tick) }
+  if @taps.last() is some(first) and first.half != half and ms - first.ms <= 190 {
+    tap.is_paired = not first.is_paired
+    for (one, other) in [(first, tap), (tap, first)] {
+      if tap.is_paired and one.verdict is :too_soon and other.verdict is :counts {
+        @add_leap(one, @plans[Int(one.half)].lands)
+      }
+    }
+  }
+
+  @taps.push(tap)
+}
+
+fn Model.expect_same(self, performance: Performance) {
+  if performance.lion.outcome is not none { return }
+  tick = performance.tick
+  for half in Half.all {
+    (plan, dancer) = (@plans[Int(half)], performance.lion.dancer(half))
+    expect (dancer.slot, dancer.ticks_to_land)
+      == if tick < plan.takes_off {
+        (plan.from, plan.takes_off - tick)
+      } else {
+        (plan.to, max(plan.lands - tick, 0))
+      }
+  }
+}
+
+test "the taps that should count each make one leap, and no other tap does" (
+  seed: Int,
+  level: Level,
+) {
+  var rng = random.new(seed)
+
+  // Random taps soon end a dance, so this takes many.
+  for _ in 0..40 {
+    course = course_of(["", "-", "=-", "------------"][rng.below(4)])
+    var model = Model { lettuce: course.lettuce() }, ms = 0, half = Half.all[rng.below(2)]
+    var performance = Performance.new(:player, course, level, applause: 0, now: 0s)
+    for _ in 0..12 {
+      if performance.lion.outcome is not none { break }
+      leap = Leap.all[rng.below(2)]
+      performance.tap(half, leap, 1ms * ms)
+      model.tap(half, leap, ms, performance.tick)
+      model.expect_same(performance)
+
+      if rng.below(5) > 0 { half = half.other() }
+      ms += [0, rng.below(190), 190, 191, rng.below(700)][rng.below(5)]
+      performance.advance_to(1ms * ms)
+      model.expect_same(performance)
+    }
+
+    for _ in 0..10 {
+      ms += 250
+      performance.advance_to(1ms * ms)
+      model.expect_same(performance)
+    }
+  }
 }
