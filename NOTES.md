@@ -1,12 +1,6 @@
 # Notes
 
 ## Open questions
-- **When both hands tap together but one dancer is in mid-leap, should that dancer's tap count?**
-  SPEC.md says that both must count. Here a tap is ignored while its dancer has more than half a beat
-  to fly, and the other hand's tap still counts, which can end the run. At a wide gap, tap D and J,
-  and then F and K on the next beat: only the tail leaps, and it trips unless F is tapped again. The
-  lit keys avoid this, but only level 1 has them. The alternative is to queue such a tap until its
-  dancer lands. Then a spare tap, which is forgiven today, would be a leap, and often a fall.
 - **Should a held key be ignored?** A terminal sends its repeats just like presses, so each is a tap.
   Holding F and J down until one of them repeats ends the run.
 - **Must the tail leave strictly after the head at a wide gap?** Taps that are nearly simultaneous
@@ -17,9 +11,10 @@
 
 ## Rules that must always hold
 1. Every course I'm given can be crossed, to the lettuce, without tearing the costume.
-2. When I tap with both hands at nearly the same time, both taps count, in either order. The one
-   exception is the first open question.
-3. One tap is a whole move. I never have to hold a key down.
+2. When I tap with both hands together and one tap counts, so does the other, in either order, unless
+   its dancer already has a tap waiting or is the head bound for the lettuce.
+3. A tap that counts makes exactly one leap, of the length that I asked for, with no more input. I
+   never have to hold a key down.
 4. The strain that I see is the strain that tears: the cloth tears when it shows 100%, and only then.
 5. At a wide gap the tail can't wait for the head to land.
 6. A tear or a fall ends my run, and nothing that I press afterwards undoes it.
@@ -28,7 +23,10 @@
 
 ## Other rules
 - A tap in the last half beat of a leap is kept, and its leap still lands one or two beats after the
-  tap. An earlier tap in the air is ignored, and so is a second one while one is kept.
+  tap.
+- Whether a tap is too soon is settled when it's made. A tap that's ignored can still be half of a
+  pair.
+- A head is bound for the lettuce as soon as its tap for that leap counts, even if the tap is waiting.
 - The two hands' keys light together, once both would count. If one dancer has been left behind, just
   that one's key is lit.
 - Capital letters work too, so Caps Lock does no harm.

@@ -24,8 +24,12 @@ Space or Enter starts, and Q quits. The lion faces left, so each half is on its 
   shows as 100%. At under half a gap, the tail trips over the head.
 - **At a wide gap, don't let the tail wait.** Leap with both hands at once, or send the tail within
   a beat, while the head is still in the air.
-- **Let a long leap finish.** A tap is ignored until its dancer is within half a beat of landing, even
-  if the other hand's tap counts.
+- **Taps that you make together count together.** A tap is *too soon* if its dancer has more than half
+  a beat still to fly, and no tap waiting. It's ignored, unless it's in a pair with a tap that counts.
+  Then its dancer takes off on landing, for a full one or two beats. Two taps in a row are a *pair* if
+  they're from different hands, at most 190 ms apart, and the first isn't in a pair already.
+- **A dancer has one tap waiting at most,** and ignores any more. A head that's bound for the lettuce
+  ignores all taps.
 - **The lettuce is a long leap from the last pole.** Taking it leads to a longer, faster course. A
   tear or a fall ends the run.
 
@@ -39,8 +43,8 @@ The proofs start at a key that the terminal library has decoded, and stop where 
   each dancer to the next pole, with either hand first and the other within 190 ms, wait 1.25 seconds
   or more, and repeat. Crossing without those waits, up to a fifth of a beat off, is only tested.
 - **Both hands count,** in either order and however close together, unless the dance has ended. A tap
-  adds one leap to its own dancer, and does nothing to the other. It's ignored only if its own dancer
-  has more than half a beat still to fly, or is the head and is bound for the lettuce.
+  adds one leap to its own dancer if it counts, and does nothing to the other but make a partner
+  count that was too soon.
 - **The first level suggests a key only when its tap would count.** That it's the right key, and is
   lit on the screen, is only tested.
 - **Each press of D, F, J or K is one tap,** of the dancer and leap in the table above, timed as it's

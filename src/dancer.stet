@@ -15,8 +15,8 @@ pub table Leap | slots: Int {
 
 pub fn Leap.ticks(self) -> Int { @slots * ticks_per_beat }
 
-// `age` is the ticks since the tap.
-pub data EarlyTap { leap: Leap, age: Int }
+// A tap that waits for its dancer to land. Its leap is timed from `lag` ticks before that landing.
+pub data EarlyTap { leap: Leap, lag: Int }
 
 pub type Dancer {
   // The slot that the dancer stands on, or will land on.
@@ -29,7 +29,7 @@ pub type Dancer {
   pub readonly lag: Int = 0,
 }
   claim 0 <= @lag <= @ticks_to_land and @lag + @ticks_to_land <= @leap.ticks()
-  claim if @early_tap is some(tap) { 0 <= tap.age and tap.age + @ticks_to_land <= early_tap_ticks }
+  claim if @early_tap is some(tap) { 0 <= tap.lag <= early_tap_ticks }
 
 pub fn Dancer.new(slot: Size) -> Dancer { Dancer { slot } }
 
@@ -39,7 +39,7 @@ pub fn Dancer.units_to_go(self) -> Int { @ticks_to_land + @lag }
 
 pub fn Dancer.position(self) -> Int { @slot * units_per_slot - @units_to_go() }
 
-// Says whether a tap would count now.
+// Says whether a tap would count now, with no partner.
 pub fn Dancer.is_ready(self) -> Bool { @ticks_to_land <= early_tap_ticks and @early_tap is none }
 
 pub fn Dancer.tap(edit self, leap: Leap) {
@@ -48,28 +48,35 @@ pub fn Dancer.tap(edit self, leap: Leap) {
     @slot == old @slot + leap.slots and @ticks_to_land == leap.ticks()
   }
 
-  // One who is about to land keeps the tap.
+  // One who is about to land keeps the tap, and its leap is timed from now.
   claim if old @early_tap is none and 0 < old @ticks_to_land <= early_tap_ticks {
-    @early_tap == EarlyTap { leap, age: 0 }
+    @early_tap == EarlyTap { leap, lag: @ticks_to_land }
   }
 
   claim @position() == (old self).position()
 
   if not @is_ready() { return }
-  @early_tap = EarlyTap { leap, age: 0 }
+  @early_tap = EarlyTap { leap, lag: @ticks_to_land }
+  @take_off()
+}
+
+// Keeps a tap however far off the landing is. Its leap takes its full time from then.
+pub fn Dancer.tap_on_landing(edit self, leap: Leap) {
+  if @early_tap is not none { return }
+  @early_tap = EarlyTap { leap, lag: 0 }
   @take_off()
 }
 
 // Starts the leap that was tapped for, once the dancer is standing.
 pub fn Dancer.take_off(edit self) {
-  // The leap lands just as long after its tap as any other does.
+  // The leap lands just as long after the tick that it's timed from as any other does.
   claim if old @ticks_to_land == 0 and old @early_tap is some(tap) {
-    @slot == old @slot + tap.leap.slots and tap.age + @ticks_to_land == tap.leap.ticks()
+    @slot == old @slot + tap.leap.slots and tap.lag + @ticks_to_land == tap.leap.ticks()
   }
 
   if @is_airborne() { return }
-  EarlyTap { leap, age } = @early_tap else return
-  self = Dancer { slot: @slot + leap.slots, leap, ticks_to_land: leap.ticks() - age, lag: age }
+  EarlyTap { leap, lag } = @early_tap else return
+  self = Dancer { slot: @slot + leap.slots, leap, ticks_to_land: leap.ticks() - lag, lag }
 }
 
 // Moves on by one tick, and returns the leap that has just landed, if any.
@@ -81,18 +88,22 @@ pub fn Dancer.fly(edit self) -> Leap? {
   if not @is_airborne() { return none }
   @ticks_to_land -= 1
   if @lag > 0 { @lag -= 1 }
-  if edit @early_tap is some(tap) { tap.age += 1 }
   if @is_airborne() { none } else { @leap }
 }
 
 // The slot where the dancer will stop if there are no more taps. A tap counts if it moves this.
-pub spec fn Dancer.destination(self) -> Int {
+pub fn Dancer.destination(self) -> Int {
   if @early_tap is some(tap) { @slot + tap.leap.slots } else { @slot }
 }
 
 // The ticks until the dancer lands there.
 pub spec fn Dancer.ticks_to_stop(self) -> Int {
-  if @early_tap is some(tap) { tap.leap.ticks() - tap.age } else { @ticks_to_land }
+  if @early_tap is some(tap) { @ticks_to_land + tap.leap.ticks() - tap.lag } else { @ticks_to_land }
+}
+
+// The ticks until the dancer has no tap waiting.
+pub spec fn Dancer.ticks_to_wait(self) -> Int {
+  if @early_tap is none { 0 } else { @ticks_to_land }
 }
 
 // The dancer is this many ticks further on, and has neither gained nor lost a leap.

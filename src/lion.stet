@@ -80,14 +80,39 @@ fn has_missed(course: Course, dancer: Dancer) -> Bool {
   not dancer.is_airborne() and not course.has_pole(dancer.slot)
 }
 
+// There's nowhere to go from the lettuce, so an eager tap doesn't throw the win away.
+pub fn Lion.is_bound_for_lettuce(self, half: Half) -> Bool {
+  half is :head and @head.destination() == @course.lettuce()
+}
+
+// What a tap does by itself. One that's too soon can still count with a partner.
+pub type Verdict = counts | too_soon | refused
+
+pub fn Lion.verdict(self, half: Half) -> Verdict {
+  if @is_bound_for_lettuce(half) or @dancer(half).early_tap is not none { return :refused }
+  if @dancer(half).is_ready() { :counts } else { :too_soon }
+}
+
 pub fn Lion.tap(edit self, half: Half, leap: Leap) {
   claim if old @outcome is not none { identical(self, old self) }
 
-  if @outcome is not none { return }
+  if @outcome is not none or @is_bound_for_lettuce(half) { return }
   match half {
-    // There's nowhere to go from the lettuce, so an eager tap doesn't throw the win away.
-    :head => if @head.slot != @course.lettuce() { @head.tap(leap) }
+    :head => @head.tap(leap)
     :tail => @tail.tap(leap)
+  }
+
+  @outcome = judge(@course, @head, @tail)
+}
+
+// Makes a tap count that was too soon.
+pub fn Lion.tap_on_landing(edit self, half: Half, leap: Leap) {
+  claim if old @outcome is not none { identical(self, old self) }
+
+  if @outcome is not none or @is_bound_for_lettuce(half) { return }
+  match half {
+    :head => @head.tap_on_landing(leap)
+    :tail => @tail.tap_on_landing(leap)
   }
 
   @outcome = judge(@course, @head, @tail)
@@ -167,7 +192,7 @@ pub proof fn feet_are_on_poles(lion: Lion) {
 }
 
 // Two taps in one tick do to each dancer just what that dancer's tap would do alone, in either
-// order.
+// order. A performance then brings along one that was too soon.
 pub fn both_taps_count(lion: Lion, head_leap: Leap, tail_leap: Leap) -> Bool {
   require lion.outcome is none and lion.head.slot != lion.course.lettuce()
   claim result

@@ -3,10 +3,15 @@
 import ./course { Course, Level }
 import ./crowd { Crowd, is_on_beat }
 import ./dancer { Leap, has_flown, is_unhurried, ticks_per_beat }
-import ./lion { Half, Lion }
+import ./lion { Half, Lion, Verdict }
 import ./teacher
 
 pub type Performer = player | teacher
+
+// Two taps in a row from different hands are a pair if they're this close, at any tempo.
+const pair_window = 190ms
+
+pub data Tap { half: Half, leap: Leap, at: Duration, verdict: Verdict }
 
 pub type Performance {
   pub readonly performer: Performer,
@@ -17,8 +22,15 @@ pub type Performance {
   pub readonly start: Duration,
   pub readonly tick: Size = 0,
   pub readonly ticks_since_end: Size = 0,
+  // The last tap, unless it's in a pair.
+  pub readonly lone_tap: Tap? = none,
 }
   claim if @lion.outcome is none { @ticks_since_end == 0 }
+  // A tap that was too soon can still be made to count.
+  claim if @performer is :player and @lone_tap is some(tap) and tap.verdict is :too_soon {
+    @lion.dancer(tap.half).early_tap is none and not @lion.is_bound_for_lettuce(tap.half)
+  }
+
   // Once the dance is over, its outcome and its applause are final.
   claim every method {
     if old @lion.outcome is not none {
@@ -68,7 +80,23 @@ pub fn Performance.tap(edit self, half: Half, leap: Leap, now: Duration) {
   claim if @performer is :player { has_tapped(old self, self, half, leap, now) }
 
   @advance_to(now)
+  if @lion.outcome is not none { return }
+  tap = Tap { half, leap, at: now, verdict: @lion.verdict(half) }
   @lion.tap(half, leap)
+  if @lone_tap is some(first) and first.half != half and now - first.at <= pair_window {
+    @lone_tap = none
+    bring_along(edit @lion, first, partner: tap)
+    bring_along(edit @lion, tap, partner: first)
+  } else {
+    @lone_tap = tap
+  }
+}
+
+// A tap that was too soon counts if its partner does.
+fn bring_along(edit lion: Lion, tap: Tap, partner: Tap) {
+  if tap.verdict is :too_soon and partner.verdict is :counts {
+    lion.tap_on_landing(tap.half, tap.leap)
+  }
 }
 
 // The tick that the drum has reached at this time.
@@ -83,11 +111,12 @@ pub spec fn Performance.ticks_danced(self) -> Int { @tick - @ticks_since_end }
 pub spec fn has_waited(before: Performance, after: Performance, now: Duration) -> Bool {
   is_later(before, after)
     and after.tick == max(before.tick, before.tick_at(now))
+    and after.lone_tap == before.lone_tap
     and if before.performer is :player { has_danced_on(before, after) }
 }
 
 // Time has passed until `now`, and then this tap was made. It adds one leap to its own dancer if it
-// counts, and never does anything else.
+// counts, and one to the other if it brings its partner along, and never does anything else.
 pub spec fn has_tapped(
   before: Performance,
   after: Performance,
@@ -95,16 +124,30 @@ pub spec fn has_tapped(
   leap: Leap,
   now: Duration,
 ) -> Bool {
+  is_dancing = after.lion.outcome is none
+  verdict = before.verdict_at(half, now)
+  partner = before.partner_for(half, now)
+  tap = Tap { half, leap, at: now, verdict }
+  counts = is_dancing and verdict is :counts
   is_later(before, after)
     and after.tick == max(before.tick, before.tick_at(now))
-    and has_carried_on(before, after, half.other())
     and is_fairly_applauded(before, after)
-    and if after.lion.outcome is none and before.is_ready(half, now) {
+    and if is_dancing {
+      after.lone_tap == if partner is none { some(tap) } else { none }
+    }
+    and if counts {
       after.lion.dancer(half).destination() == before.lion.dancer(half).destination() + leap.slots
         and after.lion.dancer(half).ticks_to_stop() == leap.ticks()
         and if not before.lion.dancer(half).is_airborne() { is_unhurried(after.lion.dancer(half)) }
+    } else if is_dancing and verdict is :too_soon and partner?.verdict == :counts {
+      has_added_leap(before, after, half, leap)
     } else {
       has_carried_on(before, after, half)
+    }
+    and if counts and partner is some(first) and first.verdict is :too_soon {
+      has_added_leap(before, after, half.other(), first.leap)
+    } else {
+      has_carried_on(before, after, half.other())
     }
 }
 
@@ -114,6 +157,22 @@ pub spec fn Performance.is_ready(self, half: Half, now: Duration) -> Bool {
   dancer = @lion.dancer(half)
   dancer.ticks_to_stop() - max(@tick_at(now) - @tick, 0) <= ticks_per_beat / 2
     and not (half is :head and dancer.destination() == @lion.course.lettuce())
+}
+
+// By `now`, this dancer will have no tap waiting, and has somewhere to go.
+pub spec fn Performance.is_free(self, half: Half, now: Duration) -> Bool {
+  dancer = @lion.dancer(half)
+  dancer.ticks_to_wait() <= max(@tick_at(now) - @tick, 0)
+    and not (half is :head and dancer.destination() == @lion.course.lettuce())
+}
+
+spec fn Performance.verdict_at(self, half: Half, now: Duration) -> Verdict {
+  if @is_ready(half, now) { :counts } else if @is_free(half, now) { :too_soon } else { :refused }
+}
+
+// The last tap, if this hand's tap at `now` would make a pair with it.
+pub spec fn Performance.partner_for(self, half: Half, now: Duration) -> Tap? {
+  if @lone_tap is some(tap) and tap.half != half and now - tap.at <= 190ms { tap } else { none }
 }
 
 // Both are the same performance, and if it had ended, its end still stands.
@@ -131,7 +190,19 @@ pub spec fn is_later(before: Performance, after: Performance) -> Bool {
 // For as long as the dance lasted, this dancer went on with the leaps that were already tapped for.
 spec fn has_carried_on(before: Performance, after: Performance, half: Half) -> Bool {
   ticks = after.ticks_danced() - before.ticks_danced()
-  has_flown(before.lion.dancer(half), after.lion.dancer(half), ticks)
+  (was, dancer) = (before.lion.dancer(half), after.lion.dancer(half))
+  has_flown(was, dancer, ticks)
+    and if after.lion.outcome is none {
+      dancer.ticks_to_wait() == max(was.ticks_to_wait() - ticks, 0)
+    }
+}
+
+// This dancer has one more leap, which takes its full time once the others have landed.
+spec fn has_added_leap(before: Performance, after: Performance, half: Half, leap: Leap) -> Bool {
+  (was, dancer) = (before.lion.dancer(half), after.lion.dancer(half))
+  dancer.destination() == was.destination() + leap.slots
+    and dancer.ticks_to_stop()
+      == max(was.ticks_to_stop() - (after.tick - before.tick), 0) + leap.ticks()
 }
 
 spec fn has_danced_on(before: Performance, after: Performance) -> Bool {

@@ -57,6 +57,30 @@ test "the teacher lands every leap on the beat" {
   expect performance.lion.outcome == :won and performance.crowd.streak == 10
 }
 
+test "a hurried pair counts when only one dancer is within half a beat of landing" {
+  // At level 1 these are beats 1, 1.15 and 1.58.
+  var performance = Performance.new(:player, course_of("---"), level: 1, applause: 0, now: 0s)
+  performance.tap(:head, :short, 625ms)
+  performance.tap(:tail, :short, 719ms)
+  first = each(Half.all)
+  for half in [first, first.other()] { performance.tap(half, :short, 988ms) }
+
+  var landings = List<(Half, Int)>()
+  for ms in 988..3000 {
+    before = performance.lion
+    performance.advance_to(1ms * ms)
+    for half in Half.all {
+      if before.dancer(half).ticks_to_land == 1
+          and performance.lion.dancer(half).ticks_to_land != 1 {
+        landings.push((half, performance.tick))
+      }
+    }
+  }
+
+  expect landings == [(Half.head, 200), (Half.tail, 215), (Half.head, 258), (Half.tail, 315)]
+  expect performance.lion.outcome is none and performance.crowd.applause == 30
+}
+
 // The rest is a plain model of README.md's rules for taps. It shares no code with the dance.
 
 // The last leap that a dancer has been given, and the ticks on which it starts and ends.

@@ -28,6 +28,9 @@ pub fn both_hands_count(edit game: Game, taps: Taps, first_leap: Leap, second_le
   proved require game.performance.performer is :player
   proved require game.performance.is_ready(taps.first, taps.first_at)
   proved require game.performance.is_ready(taps.first.other(), taps.second_at)
+
+  // Otherwise the first would bring that earlier tap along, and the second could find it waiting.
+  proved require game.performance.partner_for(taps.first, taps.first_at)?.verdict != :too_soon
   claim if game.performance.lion.outcome is none {
     game.destination(taps.first) == (old game).destination(taps.first) + first_leap.slots
       and game.destination(taps.first.other())
@@ -64,6 +67,7 @@ pub fn uneven_hands_can_cross(edit game: Game, start: Duration, moves: [Move]) {
   spec started = game.performance
   for made, move in moves {
     invariant is_later(started, game.performance)
+    invariant game.performance.lone_tap is none
     invariant is_poised(game.performance.lion) and game.performance.lion.tail.slot >= made
     invariant game.performance.tick
       == started.tick_at(if made == 0 { start } else { moves[made - 1].rests_until })
@@ -75,12 +79,13 @@ pub fn uneven_hands_can_cross(edit game: Game, start: Duration, moves: [Move]) {
 
 fn make_move(edit game: Game, move: Move) {
   proved require game.performance.performer is :player and game.performance.lion.outcome is none
-  proved require is_poised(game.performance.lion)
+  proved require is_poised(game.performance.lion) and game.performance.lone_tap is none
   proved require 0s <= game.performance.start <= move.taps.first_at
   proved require game.performance.tick <= game.performance.tick_at(move.taps.first_at)
   claim is_later(old game.performance, game.performance) and is_poised(game.performance.lion)
   claim game.performance.lion.tail.slot == old game.performance.lion.head.slot
   claim game.performance.tick == game.performance.tick_at(move.rests_until)
+  claim game.performance.lone_tap is none
 
   taps = move.taps
   spec begun = game.performance

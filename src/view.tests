@@ -214,3 +214,42 @@ test "both hands count on the beat after the head leaps a wide gap" {
   player.press(each("fk", "kf"), then: 2 * beat)
   player.expect_crossed()
 }
+
+test "the hands can be 100 ms apart there, in either order" {
+  (wait, first, second) = each((beat - 100ms, "f", "k"), (beat, "k", "f"))
+  var player = Player()
+  player.approach()
+  player.press("", then: wait)
+  player.press(first, then: 100ms)
+  player.press(second, then: 3 * beat - wait - 100ms)
+  player.expect_crossed()
+}
+
+test "taps that are half a beat apart aren't a pair" {
+  var player = Player()
+  player.approach()
+  player.press("", then: beat / 2)
+  player.press("f", then: beat / 2)
+  player.press("k", then: 2 * beat)
+  screen = player.frame().text()
+  expect screen.contains("The tail ran into the head") and screen.contains("Applause 210 ")
+}
+
+test "a dancer who has a tap waiting ignores another" {
+  var player = Player()
+  player.approach()
+  player.press("", then: beat)
+  player.press("fk", then: beat * 9 / 10)
+  player.press("f", then: beat * 11 / 10)
+  player.expect_crossed()
+}
+
+test "a spare tap is forgiven if it has no partner that counts" {
+  (wait, spare) = each((100ms, "f"), (219ms, "fj"))
+  var player = Player()
+  player.press(" ", then: beat)
+  player.press("fj", then: wait)
+  player.press(spare, then: 3 * beat)
+  expect player.slots() == (2, 1) and player.frame().text().contains("Applause 20 ")
+  expect player.game.performance.crowd.streak == 2
+}
