@@ -42,15 +42,19 @@ The proofs start at a key that the terminal library has decoded, and stop where 
 - **Every course can be crossed** to the lettuce, with no tear or fall. It takes no precision: leap
   each dancer to the next pole, with either hand first and the other within 190 ms, wait 1.25 seconds
   or more, and repeat. Crossing without those waits, up to a fifth of a beat off, is only tested.
-- **Both hands count,** in either order and however close together, unless the dance has ended. A tap
-  adds one leap to its own dancer if it counts, and does nothing to the other but make a partner
-  count that was too soon.
+- **A tap counts** if its dancer is standing or within half a beat of landing, has no tap waiting and
+  isn't the head bound for the lettuce, however close the other hand's tap is. It adds one leap to its
+  own dancer, and does nothing to the other but bring along a partner that was too soon. No other tap
+  moves a dancer.
+- **A pair is never split.** If one of its taps counts then so does the other, unless that dancer has
+  a tap waiting or is the head bound for the lettuce. With no more input each lands exactly one leap
+  further on, unless the dance ends first.
 - **The first level suggests a key only when its tap would count.** That it's the right key, and is
   lit on the screen, is only tested.
 - **Each press of D, F, J or K is one tap,** of the dancer and leap in the table above, timed as it's
   handled. That every key typed gets that far is only tested.
 - **One tap is a whole move.** With no more input, the dancer lands one or two beats later, unless
-  the dance ends first.
+  the dance ends first. For a tap that was too soon, those run from the landing that it waits for.
 - **The strain is 100% when the cloth has torn,** which is at two and a half gaps, and at no other
   time. It rises evenly to that from 0% at one gap. Until a win, the meter and the cloth are both
   given that strain to draw, and the meter's bar is full at 100% alone. The digits, colors and sag

@@ -101,6 +101,15 @@ test "both hands count when one tap comes just before the landing, and one just 
   expect (lion.head.position(), lion.tail.position()) == (400, 200) and lion.outcome is none
 }
 
+test "the proof about pairs covers a dancer with more than half a beat to fly" {
+  var game = started()
+  game.tap(:head, :short, 0s)
+  taps = Taps { first: each(Half.all), first_at: 200ms, frame_at: 225ms, second_at: 300ms }
+  a_pair_is_never_split(edit game, taps, :short, :short, later: 3s)
+  lion = game.performance.lion
+  expect (lion.head.position(), lion.tail.position()) == (300, 100) and lion.outcome is none
+}
+
 test "every level is won with the hands as far apart as the proof allows" (seed: Int) {
   var game = Game.new(seed), rng = random.new(seed)
   for level in 1..=top_level {

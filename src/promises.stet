@@ -42,11 +42,49 @@ pub fn both_hands_count(edit game: Game, taps: Taps, first_leap: Leap, second_le
   game.tap(taps.first.other(), second_leap, taps.second_at)
 }
 
+// If one tap of a pair counts then so does the other, whichever is first, unless its dancer has a
+// tap waiting or is bound for the lettuce. With no more input, each lands one leap further on.
+pub fn a_pair_is_never_split(
+  edit game: Game,
+  taps: Taps,
+  first_leap: Leap,
+  second_leap: Leap,
+  later: Duration,
+) {
+  spec begun = old game.performance
+  spec first = taps.first
+  spec second = taps.first.other()
+  proved require begun.performer is :player and begun.tick <= begun.tick_at(taps.first_at)
+  proved require taps.second_at - taps.first_at <= 190ms
+  proved require begun.partner_for(first, taps.first_at) is none
+  proved require begun.is_ready(first, taps.first_at) or begun.is_ready(second, taps.second_at)
+
+  // That's time enough for one long leap to end, and then another.
+  proved require begun.tick_at(later) >= begun.tick_at(taps.second_at) + 2 * Leap.long.ticks()
+  claim if game.performance.lion.outcome is none and begun.is_free(first, taps.first_at) {
+    game.stands_on(first, (old game).destination(first) + first_leap.slots)
+  }
+
+  claim if game.performance.lion.outcome is none and begun.is_free(second, taps.second_at) {
+    game.stands_on(second, (old game).destination(second) + second_leap.slots)
+  }
+
+  game.tap(taps.first, first_leap, taps.first_at)
+  game.advance_to(taps.frame_at)
+  game.tap(taps.first.other(), second_leap, taps.second_at)
+  game.advance_to(later)
+}
+
 // When each hand taps, and when a frame is drawn.
 pub data Taps { first: Half, first_at: Duration, frame_at: Duration, second_at: Duration }
   where first_at <= frame_at <= second_at
 
 spec fn Game.destination(self, half: Half) -> Int { @performance.lion.dancer(half).destination() }
+
+spec fn Game.stands_on(self, half: Half, slot: Int) -> Bool {
+  dancer = @performance.lion.dancer(half)
+  dancer.slot == slot and not dancer.is_airborne()
+}
 
 // Both hands tap within 190 ms, which is just under half a beat at the fastest tempo. Then they
 // wait for 1250 ms or more, which is a long leap at the slowest.
