@@ -20,6 +20,7 @@
 6. A tear or a fall ends my run, and nothing that I press afterwards undoes it.
 7. Landing on the beat builds applause, and nothing else does.
 8. A lit key always counts, and pressing the lit keys together wins the first course.
+9. A tap that the screen goes on calling "too soon" never moves its dancer.
 
 ## Other rules
 - A tap in the last half beat of a leap is kept, and its leap still lands one or two beats after the
@@ -27,6 +28,9 @@
 - Whether a tap is too soon is settled when it's made. A tap that's ignored can still be half of a
   pair.
 - A head is bound for the lettuce as soon as its tap for that leap counts, even if the tap is waiting.
+- "Too soon" is about that hand's last ignored tap. A later tap that counts by itself leaves the words
+  up for the rest of their beat, and one that counts through its partner takes them down. A tap after
+  the dance has ended doesn't bring them up.
 - The two hands' keys light together, once both would count. If one dancer has been left behind, just
   that one's key is lit.
 - Capital letters work too, so Caps Lock does no harm.

@@ -30,6 +30,8 @@ Space or Enter starts, and Q quits. The lion faces left, so each half is on its 
   they're from different hands, at most 190 ms apart, and the first isn't in a pair already.
 - **A dancer has one tap waiting at most,** and ignores any more. A head that's bound for the lettuce
   ignores all taps.
+- **An ignored tap costs nothing.** The screen says "too soon" above that hand's keys for a beat,
+  except for a head that's bound for the lettuce.
 - **The lettuce is a long leap from the last pole.** Taking it leads to a longer, faster course. A
   tear or a fall ends the run.
 
@@ -49,6 +51,9 @@ The proofs start at a key that the terminal library has decoded, and stop where 
 - **A pair is never split.** If one of its taps counts then so does the other, unless that dancer has
   a tap waiting or is the head bound for the lettuce. With no more input each lands exactly one leap
   further on, unless the dance ends first.
+- **A tap that's still called "too soon" hasn't moved its dancer.** Each tap that's ignored in a dance
+  is called that, except for a head that's bound for the lettuce, and a partner that makes it count
+  takes the words away. That they reach the screen, on the right side and for a beat, is only tested.
 - **The first level suggests a key only when its tap would count.** That it's the right key, and is
   lit on the screen, is only tested.
 - **Each press of D, F, J or K is one tap,** of the dancer and leap in the table above, timed as it's

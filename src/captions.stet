@@ -129,6 +129,17 @@ fn timing_label(performance: Performance) -> Run {
   }
 }
 
+// These words go in the stage's last row, which has only the crowd, above that hand's keys.
+pub fn draw_too_soon(edit frame: Frame, performance: Performance) {
+  words = " too soon "
+  from_middle = min(frame.columns / 4, 17)
+  for half in Half.all {
+    if not performance.says_too_soon(half) { continue }
+    middle = frame.columns / 2 + if half is :head { -from_middle } else { from_middle }
+    frame.put(middle - words.size / 2, frame.rows - 1, words, style_of(night, red))
+  }
+}
+
 const instructions: [Str] = [
   "Your left hand is the head,",
   "and your right is the tail.",

@@ -24,6 +24,8 @@ pub type Performance {
   pub readonly ticks_since_end: Size = 0,
   // The last tap, unless it's in a pair.
   pub readonly lone_tap: Tap? = none,
+  // The tick of the head's last ignored tap, and of the tail's.
+  pub readonly ignored_ticks: [Size?; 2] = [none, none],
 }
   claim if @lion.outcome is none { @ticks_since_end == 0 }
   // A tap that was too soon can still be made to count.
@@ -83,20 +85,31 @@ pub fn Performance.tap(edit self, half: Half, leap: Leap, now: Duration) {
   if @lion.outcome is not none { return }
   tap = Tap { half, leap, at: now, verdict: @lion.verdict(half) }
   @lion.tap(half, leap)
+  if tap.verdict is not :counts { @ignored_ticks[Int(half)] = @tick }
   if @lone_tap is some(first) and first.half != half and now - first.at <= pair_window {
     @lone_tap = none
-    bring_along(edit @lion, first, partner: tap)
-    bring_along(edit @lion, tap, partner: first)
+    if brought_along(first, tap) is some(kept) {
+      @lion.tap_on_landing(kept.half, kept.leap)
+      @ignored_ticks[Int(kept.half)] = none
+    }
   } else {
     @lone_tap = tap
   }
 }
 
-// A tap that was too soon counts if its partner does.
-fn bring_along(edit lion: Lion, tap: Tap, partner: Tap) {
-  if tap.verdict is :too_soon and partner.verdict is :counts {
-    lion.tap_on_landing(tap.half, tap.leap)
+// Returns the tap of this pair that was too soon, if its partner counts.
+fn brought_along(first: Tap, second: Tap) -> Tap? {
+  match (first.verdict, second.verdict) {
+    (:too_soon, :counts) => first
+    (:counts, :too_soon) => second
+    else => none
   }
+}
+
+// Says whether this hand should be told that a tap was ignored.
+pub fn Performance.says_too_soon(self, half: Half) -> Bool {
+  ignored = @ignored_ticks[Int(half)] else return false
+  @tick - ignored < ticks_per_beat and not @lion.is_bound_for_lettuce(half)
 }
 
 // The tick that the drum has reached at this time.
@@ -112,11 +125,13 @@ pub spec fn has_waited(before: Performance, after: Performance, now: Duration) -
   is_later(before, after)
     and after.tick == max(before.tick, before.tick_at(now))
     and after.lone_tap == before.lone_tap
+    and after.ignored_ticks == before.ignored_ticks
     and if before.performer is :player { has_danced_on(before, after) }
 }
 
 // Time has passed until `now`, and then this tap was made. It adds one leap to its own dancer if it
-// counts, and one to the other if it brings its partner along, and never does anything else.
+// counts, and one to the other if it brings its partner along, and never moves them otherwise. If
+// it's ignored, its hand is told so.
 pub spec fn has_tapped(
   before: Performance,
   after: Performance,
@@ -143,6 +158,9 @@ pub spec fn has_tapped(
       has_added_leap(before, after, half, leap)
     } else {
       has_carried_on(before, after, half)
+        and if is_dancing {
+          after.says_too_soon(half) != after.lion.is_bound_for_lettuce(half)
+        }
     }
     and if counts and partner is some(first) and first.verdict is :too_soon {
       has_added_leap(before, after, half.other(), first.leap)
@@ -197,12 +215,14 @@ spec fn has_carried_on(before: Performance, after: Performance, half: Half) -> B
     }
 }
 
-// This dancer has one more leap, which takes its full time once the others have landed.
+// This dancer has one more leap, which takes its full time once the others have landed. Its tap
+// isn't called too soon.
 spec fn has_added_leap(before: Performance, after: Performance, half: Half, leap: Leap) -> Bool {
   (was, dancer) = (before.lion.dancer(half), after.lion.dancer(half))
   dancer.destination() == was.destination() + leap.slots
     and dancer.ticks_to_stop()
       == max(was.ticks_to_stop() - (after.tick - before.tick), 0) + leap.ticks()
+    and not after.says_too_soon(half)
 }
 
 spec fn has_danced_on(before: Performance, after: Performance) -> Bool {

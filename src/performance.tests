@@ -94,6 +94,8 @@ type Model {
   lettuce: Int,
   plans: [Plan; 2] = [Plan { from: 1, to: 1 }, Plan { from: 0, to: 0 }],
   taps: List<ModelTap> = [],
+  // Each hand is told "too soon" until this tick.
+  told_until: [Int; 2] = [0, 0],
 }
 
 fn Model.is_bound_for_lettuce(self, half: Half) -> Bool {
@@ -122,12 +124,13 @@ fn Model.tap(edit self, half: Half, leap: Leap, ms: Int, tick: Int) {
   }
 
   var tap = ModelTap { half, slots: if leap is :short { 1 } else { 2 }, ms, verdict }
-  if verdict is :counts { @add_leap(tap, tick) }
+  if verdict is :counts { @add_leap(tap, tick) } else { @told_until[Int(half)] = tick + 100 }
   if @taps.last() is some(first) and first.half != half and ms - first.ms <= 190 {
     tap.is_paired = not first.is_paired
     for (one, other) in [(first, tap), (tap, first)] {
       if tap.is_paired and one.verdict is :too_soon and other.verdict is :counts {
         @add_leap(one, @plans[Int(one.half)].lands)
+        @told_until[Int(one.half)] = 0
       }
     }
   }
@@ -140,6 +143,8 @@ fn Model.expect_same(self, performance: Performance) {
   tick = performance.tick
   for half in Half.all {
     (plan, dancer) = (@plans[Int(half)], performance.lion.dancer(half))
+    expect performance.says_too_soon(half)
+      == (tick < @told_until[Int(half)] and not @is_bound_for_lettuce(half))
     expect (dancer.slot, dancer.ticks_to_land)
       == if tick < plan.takes_off {
         (plan.from, plan.takes_off - tick)

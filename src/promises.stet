@@ -75,6 +75,22 @@ pub fn a_pair_is_never_split(
   game.advance_to(later)
 }
 
+// If a tap is still called too soon after the other hand's next, it hasn't moved its dancer. Nor
+// can it later, since no tap can make a pair with it any more.
+pub fn too_soon_never_moves(edit game: Game, taps: Taps, first_leap: Leap, second_leap: Leap) {
+  proved require game.performance.performer is :player
+  proved require not game.performance.is_ready(taps.first, taps.first_at)
+  claim if game.performance.says_too_soon(taps.first) {
+    game.destination(taps.first) == (old game).destination(taps.first)
+  }
+
+  claim if game.performance.lion.outcome is none { game.performance.lone_tap?.half != taps.first }
+
+  game.tap(taps.first, first_leap, taps.first_at)
+  game.advance_to(taps.frame_at)
+  game.tap(taps.first.other(), second_leap, taps.second_at)
+}
+
 // When each hand taps, and when a frame is drawn.
 pub data Taps { first: Half, first_at: Duration, frame_at: Duration, second_at: Duration }
   where first_at <= frame_at <= second_at

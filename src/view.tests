@@ -1,5 +1,6 @@
 // A Session runs the view with no terminal.
 import ./helpers { pixels_of }
+import ./lion { Half }
 
 type Player { game: Game, session: ui.Session }
 
@@ -33,6 +34,21 @@ fn Player.lit_keys(edit self) -> Text {
     .filter(run => run.style.background == :numbered(220))
     .map(run => "{run.text.trim()}")
     .join("")
+}
+
+// Returns the hands on whose side of the screen it says "too soon".
+fn Player.told_too_soon(edit self) -> List<Half> {
+  frame = @frame()
+  Half.all.filter(half => frame.text().lines().any(line => {
+    cells = line.char_list()
+    side = if half is :head {
+      cells.first_items(frame.columns / 2)
+    } else {
+      cells[min(frame.columns / 2, cells.size)..]
+    }
+
+    side.map(cell => "{cell}").join("").contains("too soon")
+  }))
 }
 
 test "each key launches its own dancer, and no other key does" {
@@ -221,7 +237,12 @@ test "the hands can be 100 ms apart there, in either order" {
   player.approach()
   player.press("", then: wait)
   player.press(first, then: 100ms)
-  player.press(second, then: 3 * beat - wait - 100ms)
+  expect player.told_too_soon() == if first == "f" { [Half.head] } else { [] }
+  player.press(second)
+  expect player.told_too_soon() == []
+  player.press("", then: beat * 3 / 2 - wait - 100ms)
+  expect player.told_too_soon() == []
+  player.press("", then: beat * 3 / 2)
   player.expect_crossed()
 }
 
@@ -230,7 +251,9 @@ test "taps that are half a beat apart aren't a pair" {
   player.approach()
   player.press("", then: beat / 2)
   player.press("f", then: beat / 2)
-  player.press("k", then: 2 * beat)
+  player.press("k")
+  expect player.told_too_soon() == [Half.head]
+  player.press("", then: 2 * beat)
   screen = player.frame().text()
   expect screen.contains("The tail ran into the head") and screen.contains("Applause 210 ")
 }
@@ -240,16 +263,62 @@ test "a dancer who has a tap waiting ignores another" {
   player.approach()
   player.press("", then: beat)
   player.press("fk", then: beat * 9 / 10)
-  player.press("f", then: beat * 11 / 10)
+  player.press("f")
+  expect player.told_too_soon() == [Half.head]
+  player.press("", then: beat * 11 / 10)
   player.expect_crossed()
 }
 
 test "a spare tap is forgiven if it has no partner that counts" {
-  (wait, spare) = each((100ms, "f"), (219ms, "fj"))
+  (wait, spare, hands) = each((100ms, "f", 1), (219ms, "fj", 2))
   var player = Player()
   player.press(" ", then: beat)
   player.press("fj", then: wait)
-  player.press(spare, then: 3 * beat)
+  player.press(spare)
+  expect player.told_too_soon() == Half.all.first_items(hands)
+  player.press("", then: 3 * beat)
   expect player.slots() == (2, 1) and player.frame().text().contains("Applause 20 ")
   expect player.game.performance.crowd.streak == 2
+}
+
+test "an ignored tap is called too soon for a beat, on its own side of any wide screen" {
+  (key, half) = each(("f", Half.head), ("j", Half.tail))
+  var player = Player(each((40, 12), (80, 24), (161, 47)))
+  player.press(" fj", then: 200ms)
+  player.press(key, then: beat - 25ms)
+  expect player.told_too_soon() == [half]
+  player.press("", then: 25ms)
+  expect player.told_too_soon() == []
+}
+
+test "too soon hides neither the keys, the meter nor the word on the last landing" {
+  var player = Player()
+  player.press(" fj", then: beat)
+  player.press("fj", then: 200ms)
+  player.press("fj")
+  expect player.told_too_soon() == [Half.head, Half.tail]
+  lines = player.frame().text().lines().map(line => "{line}")
+  expect lines[0].contains("Strain ░░░░░░░░░░░░░░░░   0%")
+  expect lines[23].contains(
+    "HEAD  D  long  F  short  on the beat   J  short  K  long TAIL   Q quit"
+  )
+}
+
+test "too soon is shown after the first level, but not for the lettuce or between dances" {
+  var player = Player()
+  player.press("ff")
+  expect player.told_too_soon() == []
+
+  player.press(" ")
+  for _ in 0..14 { player.press(player.lit_keys(), then: 2 * beat) }
+  player.press(player.lit_keys(), then: 200ms)
+  player.press("f")
+  expect player.game.performance.lion.is_bound_for_lettuce(:head) and player.told_too_soon() == []
+
+  player.press("", then: 2 * beat)
+  player.press("jj")
+  expect player.game.performance.lion.outcome == :won and player.told_too_soon() == []
+
+  player.press(" ff")
+  expect player.game.performance.level == 2 and player.told_too_soon() == [Half.head]
 }
