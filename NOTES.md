@@ -1,13 +1,10 @@
 # Notes
 
 ## Open questions
-- **Should a held key be ignored?** A terminal sends its repeats just like presses, so each is a tap.
-  Holding F and J down until one of them repeats ends the run.
-- **Must the tail leave strictly after the head at a wide gap?** Taps that are nearly simultaneous
-  have to work in either order, so the tail may also leave a moment first. What it can't do is wait
-  for the head to land.
-- **Does height stretch the cloth?** It doesn't here. Strain comes from the distance along the
-  course alone, so that a player can judge it by counting poles.
+- **Should a tap pair with the nearer of two partners?** It pairs with the one before it, so a spare
+  tap can take the partner of a tap that counts. Tap D+J, a spare J 0.4 beats later, and F and then J
+  at 0.6. The F pairs with the spare J, and both are ignored, while the last J counts alone. The head's
+  side says "too soon". Rule 2 holds with "together" read as "in a pair", which README.md defines.
 
 ## Rules that must always hold
 1. Every course I'm given can be crossed, to the lettuce, without tearing the costume.
@@ -33,6 +30,8 @@
   the dance has ended doesn't bring them up.
 - The two hands' keys light together, once both would count. If one dancer has been left behind, just
   that one's key is lit.
+- At a wide gap, the tail may leave a moment before the head.
+- Height doesn't stretch the cloth. Strain comes from the distance along the course alone.
 - Capital letters work too, so Caps Lock does no harm.
 - A long leap may skip over a pole.
 - The head can hang from the lettuce, and ignores taps there. The course is won once the tail stands

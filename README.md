@@ -20,6 +20,8 @@ Space or Enter starts, and Q quits. The lion faces left, so each half is on its 
 
 - **Tap as the two sparks reach the drum,** and you'll land on the beat. That earns applause, and a
   streak multiplies it.
+- **Tap, and don't hold.** Each repeat of a held key is another tap, since a terminal can't tell them
+  apart.
 - **Keep the dancers one or two gaps apart.** The cloth tears at two and a half, which the meter
   shows as 100%. At under half a gap, the tail trips over the head.
 - **At a wide gap, don't let the tail wait.** Leap with both hands at once, or send the tail within
@@ -83,6 +85,7 @@ overflow or a bad index that the compiler can't rule out is checked at run time.
   the poles are the course's, the dancers stand on them, the cloth reddens and parts with the strain,
   the lettuce hangs a long leap from the last pole, and a tap on the drum's pulse is applauded. A
   stage of twice that size shows the same scene. Other sizes are just tested not to crash.
+- **Whole dances of random taps,** whose leaps and "too soon" are compared with a plain model.
 - **The tempo, the levels and the coaching,** including that the lit keys win a first course at any
   pace, and that the advice gives the tail a deadline that it can meet.
 - **The terminal:** reading keys, quitting, signals and putting the screen back.
@@ -93,7 +96,7 @@ overflow or a bad index that the compiler can't rule out is checked at run time.
 |-|-|
 | course, dancer, lion | The poles, one dancer's leaps, and the tears, falls and wins of the pair |
 | teacher | The dancer who gives the demonstration, and the proof that a course can be crossed |
-| crowd, performance, game | Applause, real time and tempo, and the levels of a run |
+| crowd, performance, game | Applause, real time and tempo, pairs of taps, and the levels of a run |
 | promises | Proofs about several taps and frames in a row, as a player makes them |
 | picture, costume, street, finale, stage | Pixels, and the scene that's painted with them |
 | coach, captions, keys, view, main | The text, the keyboard and the terminal |

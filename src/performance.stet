@@ -1,5 +1,6 @@
 // One lion on one course, in time with the drum and in front of the crowd. This is where real time
-// becomes ticks, so the dance doesn't depend on how often the screen is drawn.
+// becomes ticks, so the dance doesn't depend on how often the screen is drawn. Taps are paired
+// here too, since a pair is measured in real time.
 import ./course { Course, Level }
 import ./crowd { Crowd, is_on_beat }
 import ./dancer { Leap, has_flown, is_unhurried, ticks_per_beat }

@@ -81,6 +81,16 @@ test "a hurried pair counts when only one dancer is within half a beat of landin
   expect performance.lion.outcome is none and performance.crowd.applause == 30
 }
 
+test "a tap pairs with the one before it, even if the one after it is nearer" {
+  var performance = Performance.new(:player, course_of("---"), level: 1, applause: 0, now: 0s)
+  performance.tap(:head, :long, 0s)
+  performance.tap(:tail, :short, 0s)
+  performance.tap(:tail, :short, 250ms)
+  for half in Half.all { performance.tap(half, :short, 375ms) }
+  expect (performance.lion.head.destination(), performance.lion.tail.destination()) == (3, 2)
+  expect performance.says_too_soon(:head)
+}
+
 // The rest is a plain model of README.md's rules for taps. It shares no code with the dance.
 
 // The last leap that a dancer has been given, and the ticks on which it starts and ends.
