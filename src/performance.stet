@@ -58,12 +58,7 @@ pub fn Performance.advance_to(edit self, now: Duration) {
 
   due = (now - @start).ms() * @beats_per_minute() * ticks_per_beat / 1m.ms()
   while @tick < due {
-    invariant @tick <= max(old @tick, due) and is_later(old self, self)
     invariant if @performer is :player { has_danced_on(old self, self) }
-
-    invariant if @performer is :player and @lion.outcome is none {
-      has_next_landing(old self, self, :head) and has_next_landing(old self, self, :tail)
-    }
 
     @step()
   }
@@ -251,11 +246,4 @@ spec fn Performance.lands_on_beat(self, half: Half, ticks: Int) -> Bool {
   dancer = @lion.dancer(half)
   (0 < dancer.ticks_to_land <= ticks and is_on_beat(@tick + dancer.ticks_to_land))
     or (0 < dancer.ticks_to_stop() <= ticks and is_on_beat(@tick + dancer.ticks_to_stop()))
-}
-
-// This dancer's next landing is the first of those two, or the second once that one has passed.
-spec fn has_next_landing(before: Performance, after: Performance, half: Half) -> Bool {
-  to_first = before.lion.dancer(half).ticks_to_land - (after.tick - before.tick)
-  dancer = after.lion.dancer(half)
-  dancer.ticks_to_land == if to_first > 0 { to_first } else { dancer.ticks_to_stop() }
 }

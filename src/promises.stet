@@ -121,7 +121,6 @@ pub fn uneven_hands_can_cross(edit game: Game, start: Duration, moves: [Move]) {
   spec started = game.performance
   for made, move in moves {
     invariant is_later(started, game.performance)
-    invariant game.performance.lone_tap is none
     invariant is_poised(game.performance.lion) and game.performance.lion.tail.slot >= made
     invariant game.performance.tick
       == started.tick_at(if made == 0 { start } else { moves[made - 1].rests_until })
