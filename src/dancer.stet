@@ -92,7 +92,7 @@ pub fn Dancer.fly(edit self) -> Leap? {
 }
 
 // The slot where the dancer will stop if there are no more taps. A tap counts if it moves this.
-pub fn Dancer.destination(self) -> Int {
+pub spec fn Dancer.destination(self) -> Int {
   if @early_tap is some(tap) { @slot + tap.leap.slots } else { @slot }
 }
 

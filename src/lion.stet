@@ -82,7 +82,10 @@ fn has_missed(course: Course, dancer: Dancer) -> Bool {
 
 // There's nowhere to go from the lettuce, so an eager tap doesn't throw the win away.
 pub fn Lion.is_bound_for_lettuce(self, half: Half) -> Bool {
-  half is :head and @head.destination() == @course.lettuce()
+  claim result == (half is :head and @head.destination() == @course.lettuce())
+
+  waiting_slots = if @head.early_tap is some(tap) { tap.leap.slots } else { 0 }
+  half is :head and @head.slot + waiting_slots == @course.lettuce()
 }
 
 // What a tap does by itself. One that's too soon can still count with a partner.

@@ -87,8 +87,9 @@ test "a tap pairs with the one before it, even if the one after it is nearer" {
   performance.tap(:tail, :short, 0s)
   performance.tap(:tail, :short, 250ms)
   for half in Half.all { performance.tap(half, :short, 375ms) }
-  expect (performance.lion.head.destination(), performance.lion.tail.destination()) == (3, 2)
   expect performance.says_too_soon(:head)
+  performance.advance_to(3s)
+  expect (performance.lion.head.slot, performance.lion.tail.slot) == (3, 2)
 }
 
 // The rest is a plain model of README.md's rules for taps. It shares no code with the dance.
