@@ -1,10 +1,7 @@
 # Notes
 
 ## Open questions
-- **Should a tap pair with the nearer of two partners?** It pairs with the one before it, so a spare
-  tap can take the partner of a tap that counts. Tap D+J, a spare J 0.4 beats later, and F and then J
-  at 0.6. The F pairs with the spare J, and both are ignored, while the last J counts alone. The head's
-  side says "too soon". Rule 2 holds with "together" read as "in a pair", which README.md defines.
+None.
 
 ## Rules that must always hold
 1. Every course I'm given can be crossed, to the lettuce, without tearing the costume.
@@ -16,8 +13,13 @@
 5. At a wide gap the tail can't wait for the head to land.
 6. A tear or a fall ends my run, and nothing that I press afterwards undoes it.
 7. Landing on the beat builds applause, and nothing else does.
-8. A lit key always counts, and pressing the lit keys together wins the first course.
+8. A lit key always counts, and pressing the lit keys together wins the first course, or a rehearsal.
 9. A tap that the screen goes on calling "too soon" never moves its dancer.
+10. Rehearsing never changes my runs. It can't raise Best or revive a lost run, and with `--seed` my
+    runs get the same courses whether or not I rehearse between them.
+11. Every attempt in a rehearsal can be danced from its mark to the lettuce, at every level and speed.
+12. The counts shown at the end have each safe landing exactly once, and those called "on the beat"
+    are just the ones that earned applause.
 
 ## Other rules
 - A tap in the last half beat of a leap is kept, and its leap still lands one or two beats after the
@@ -48,5 +50,19 @@
   that the lion starts astride. Before level 3, no two wide gaps between poles follow each other.
 - Space and Enter do nothing in the middle of a dance.
 - The strain meter is put away after a win, when nothing can tear.
-- With `--seed`, a course depends on its level and on how many were started before it.
+- With `--seed`, a run's course depends on its level and on how many courses runs have started before
+  it. A fresh course for a rehearsal depends on its level and on how many of those came before it.
 - The best applause is kept until the program ends. Nothing is saved.
+- The head's leap to the lettuce is counted as a landing. One that's off the beat is late for the
+  first half of a beat, and early for the second.
+- A landing at the very moment of a tear or a fall isn't counted, and doesn't move the tail's place.
+- Each attempt begins on beat 0, with no applause, streak or earlier taps. A change of speed in
+  mid-attempt leaves the mark where it was.
+- Leaps, strain and applause go by the beats of a slowed drum, but a pair is still 190 ms.
+- R works only while the lost run is on the screen. It does nothing in a rehearsal or after Esc.
+- The screen names a rehearsal key only while it works, so it leaves out - at 50% and + at 100%.
+- A rehearsal shows no Best. The title screen shows no level, applause, place or counts.
+- At 80 by 24, no text hides the meter, the keys, the drum, the lion or the poles' tops, or pushes the
+  level or the applause off the screen.
+- Each level has its own sky and skyline, which are dark wherever the lion, the poles and the sparks
+  go. A terminal with no color doesn't show them.

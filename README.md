@@ -30,6 +30,9 @@ Space or Enter starts, and Q quits. The lion faces left, so each half is on its 
   a beat still to fly, and no tap waiting. It's ignored, unless it's in a pair with a tap that counts.
   Then its dancer takes off on landing, for a full one or two beats. Two taps in a row are a *pair* if
   they're from different hands, at most 190 ms apart, and the first isn't in a pair already.
+- **A tap pairs with the one before it, even a spare one.** So a spare tap can take the partner of a
+  good one. Tap D+J, a spare J 0.4 beats later, and F and then J at 0.6. The F pairs with the spare J
+  and both are ignored, while the last J counts alone.
 - **A dancer has one tap waiting at most,** and ignores any more. A head that's bound for the lettuce
   ignores all taps.
 - **An ignored tap costs nothing.** The screen says "too soon" above that hand's keys for a beat,
