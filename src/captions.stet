@@ -45,14 +45,25 @@ pub fn draw_status(edit frame: Frame, game: Game) {
   claim before strain_meter(strain) { strain == game.performance.lion.strain() }
 
   performance = game.performance
-  crowd = performance.crowd
   put_line(
     edit frame,
-    [run("Level {performance.level}", white), run("  Best {game.best()}", gray)],
+    billing(game),
     // After a win the lion only poses, and nothing can tear.
     if performance.lion.outcome == :won { [] } else { strain_meter(performance.lion.strain()) },
-    [run("Applause {crowd.applause}", gold), run(" ×{crowd.multiplier()}", white)],
+    score(game),
   )
+}
+
+// At 80 columns, this and the score each have room for 24 cells.
+fn billing(game: Game) -> List<Run> {
+  if game.is_demonstration() { return [run("Demonstration", white)] }
+  [run("Level {game.performance.level}", white), run("  Best {game.best()}", gray)]
+}
+
+fn score(game: Game) -> List<Run> {
+  if game.is_demonstration() { return [run("Best {game.best()}", gray)] }
+  crowd = game.performance.crowd
+  [run("Applause {crowd.applause}", gold), run(" ×{crowd.multiplier()}", white)]
 }
 
 fn strain_meter(strain: Strain) -> List<Run> {

@@ -30,7 +30,8 @@ pub fn Game.is_demonstration(self) -> Bool { @performance.performer is :teacher 
 
 // Returns the most applause that any of the player's runs has had, including this one.
 pub fn Game.best(self) -> Size {
-  if @is_demonstration() { 0 } else { max(@best_earlier_run, @performance.crowd.applause) }
+  if @is_demonstration() { return @best_earlier_run }
+  max(@best_earlier_run, @performance.crowd.applause)
 }
 
 pub fn Game.advance_to(edit self, now: Duration) {

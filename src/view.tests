@@ -190,6 +190,15 @@ test "the first screen says how to play" {
   expect screen.contains("Q quit")
 }
 
+test "the title screen doesn't show the demonstration's level and applause as the player's" {
+  var player = Player()
+  player.press("", then: 5s)
+  screen = player.frame().text()
+  expect player.game.performance.crowd.applause > 0
+  expect screen.contains("Demonstration") and screen.contains("Best 0")
+  expect not screen.contains("Level") and not screen.contains("Applause")
+}
+
 test "each landing says how it was timed" {
   (delay, word) = each((0ms, "on the beat"), (200ms, "late"), (450ms, "early"))
   var player = Player()
