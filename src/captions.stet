@@ -6,7 +6,7 @@ import ./crowd { timing_at }
 import ./dancer { Leap, ticks_per_beat }
 import ./game { Game }
 import ./keys { key_for }
-import ./lion { Half, Outcome, Strain, tearing_strain }
+import ./lion { Half, Lion, Outcome, Strain, tearing_strain }
 import ./performance { Performance }
 import ./picture { Paint }
 import ./stage { night }
@@ -160,9 +160,29 @@ const instructions: [Str] = [
   "don't overstretch the cloth!",
 ]
 
-// These go in the corner of the stage that the lion never reaches.
-pub fn draw_instructions(edit frame: Frame) {
-  for row, line in instructions {
-    frame.put(1, row + 1, " {line.pad_end(29)}", style_of(white, 52))
+// At 80 by 24, the stage's first 33 columns are clear of the lion, and its first 10 rows are clear
+// of the poles. Text in that corner hides neither.
+pub fn draw_corner(edit frame: Frame, game: Game) {
+  if game.is_demonstration() {
+    for row, line in instructions {
+      frame.put(1, row + 1, " {line.pad_end(29)}", style_of(white, 52))
+    }
+
+    return
   }
+
+  put_panel(edit frame, [[place_label(game.performance.lion)]])
+}
+
+// Puts the lines at the frame's top left, on a plain patch that's just large enough for them.
+fn put_panel(edit frame: Frame, lines: [List<Run>]) {
+  width = lines.map(line => tui.row_width(line)).max() else return
+  for row, line in lines {
+    frame.put(0, row, " ".repeat(width + 2), style_of(white, night))
+    frame.put_row(1, row, line)
+  }
+}
+
+fn place_label(lion: Lion) -> Run {
+  run("Pole {lion.course.pole_number(lion.place)} of {lion.course.pole_count()}", white)
 }

@@ -29,6 +29,13 @@ pub fn Course.has_pole(self, slot: Int) -> Bool { @height_at(slot) is not none }
 
 pub fn Course.last_pole(self) -> Int { @slots.size - 1 }
 
+// Poles are numbered from 1, and an empty slot has no number of its own.
+pub fn Course.pole_number(self, slot: Size) -> Size {
+  @slots[..slot + 1].count(height => height is not none)
+}
+
+pub fn Course.pole_count(self) -> Size { @pole_number(@last_pole()) }
+
 pub fn Course.lettuce(self) -> Int { @last_pole() + slots_to_lettuce }
 
 // Courses get longer and have more wide gaps up to this level.

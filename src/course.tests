@@ -19,6 +19,12 @@ test "the lettuce hangs beyond the last pole" {
   expect course.has_pole(slot) == [0, 1, 2, 4].has(slot)
 }
 
+test "poles are numbered from 1, and gaps aren't" {
+  course = course_of("-==-")
+  expect [0, 1, 2, 4, 6, 7].map(slot => course.pole_number(slot)) == [1, 2, 3, 4, 5, 6]
+  expect course.pole_count() == 6
+}
+
 test "every course starts gently, and has wide gaps" (seed: Int, level: Level) {
   sketch = laid_out(seed, level).sketch()
   expect sketch.starts_with("|||||") and sketch.contains(" ")

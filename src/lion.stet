@@ -32,11 +32,14 @@ pub type Lion {
   pub readonly course: Course,
   pub readonly head: Dancer,
   pub readonly tail: Dancer,
+  // The slot of the last pole that the tail safely landed on, or began on.
+  pub readonly place: Size,
   // This is none while the dance goes on.
   pub readonly outcome: Outcome? = none,
 }
   // The lion's fate always follows from where its dancers are.
   claim @outcome == judge(@course, @head, @tail)
+  claim @course.has_pole(@place)
   // A tap that was kept is used as soon as its dancer lands.
   claim if @outcome is none and @head.early_tap is not none { @head.is_airborne() }
   claim if @outcome is none and @tail.early_tap is not none { @tail.is_airborne() }
@@ -44,7 +47,7 @@ pub type Lion {
 pub fn Lion.new(take course: Course) -> Lion {
   claim result.outcome is none
 
-  Lion { course, head: Dancer.new(1), tail: Dancer.new(0) }
+  Lion { course, head: Dancer.new(1), tail: Dancer.new(0), place: 0 }
 }
 
 pub fn Lion.dancer(self, half: Half) -> Dancer {
@@ -139,17 +142,21 @@ pub fn Lion.tick(edit self) -> [Leap?; 2] {
 
   claim if result[1] is not none { @course.has_pole(old @tail.slot) }
 
+  // The tail's place moves with each of its safe landings, and with nothing else.
+  claim @place == if result[1] is not none { old @tail.slot } else { old @place }
+
   if @outcome is not none { return [none, none] }
   landings = [@head.fly(), @tail.fly()]
 
   // This comes before the next take-off, so that nobody leaps from thin air.
   @outcome = judge(@course, @head, @tail)
-  if @outcome is some(outcome) {
-    return if outcome is :won { landings } else { [none, none] }
+  if @outcome is some(:torn | :tripped | :missed_pole(_)) { return [none, none] }
+  if landings[1] is not none { @place = @tail.slot }
+  if @outcome is none {
+    @head.take_off()
+    @tail.take_off()
   }
 
-  @head.take_off()
-  @tail.take_off()
   landings
 }
 

@@ -63,3 +63,17 @@ test "one tap too many doesn't lose the lettuce" {
   lion = after("", [(0, :head, :long), (140, :tail, :short), (each(190, 210), :head, :short)])
   expect lion.outcome == :won
 }
+
+test "the tail's place is the last pole that it landed on" {
+  expect after("--", [(0, :head, :short)]).place == 0
+  expect after("---", [(0, :head, :long), (0, :tail, :long)]).place == 2
+  expect after("", [(0, :head, :long), (100, :tail, :short)]).place == 1
+
+  // This tail takes off again as it lands, and trips in the air.
+  expect after("--", [(0, :head, :short), (0, :tail, :short), (90, :tail, :short)]).place == 1
+}
+
+test "the tail's place doesn't move for a missed pole, or at the moment that the head falls" {
+  expect after("=-", [(0, :head, :long), (0, :tail, :long)]).place == 0
+  expect after("=", [(0, :head, :short), (0, :tail, :short)]).place == 0
+}

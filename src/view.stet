@@ -19,7 +19,7 @@ pub fn show(edit game: Game) {
   ui.canvas((edit frame) => {
     stage.draw(edit frame, game.performance)
     captions.draw_too_soon(edit frame, game.performance)
-    if game.is_demonstration() { captions.draw_instructions(edit frame) }
+    captions.draw_corner(edit frame, game)
   })
 
   ui.canvas(height: :fixed(1), (edit frame) => captions.draw_keys(edit frame, game.performance))

@@ -104,7 +104,10 @@ test "the stage on the screen is that of the dance as it is now" {
     stage.draw(edit frame, player.game.performance)
     (screen, scene) = (pixels_of(player.frame()), pixels_of(frame))
     for y in 0..scene.height {
-      for x in 0..scene.width { expect screen.at(x, y + 4) == scene.at(x, y) }
+      for x in 0..scene.width {
+        is_under_label = y < 2 and x < " Pole 1 of 16 ".size
+        if not is_under_label { expect screen.at(x, y + 4) == scene.at(x, y) }
+      }
     }
   }
 }
@@ -197,6 +200,7 @@ test "the title screen doesn't show the demonstration's level and applause as th
   expect player.game.performance.crowd.applause > 0
   expect screen.contains("Demonstration") and screen.contains("Best 0")
   expect not screen.contains("Level") and not screen.contains("Applause")
+  expect not screen.contains("Pole 1") and not screen.contains(" of 20")
 }
 
 test "each landing says how it was timed" {
@@ -330,4 +334,43 @@ test "too soon is shown after the first level, but not for the lettuce or betwee
 
   player.press(" ff")
   expect player.game.performance.level == 2 and player.told_too_soon() == [Half.head]
+}
+
+// Expects each of these somewhere on the screen, as whole words.
+fn Player.expect_shown(edit self, phrases: [Str]) {
+  screen = @frame().text().replace("\n", " ")
+  for phrase in phrases { expect screen.contains(" {phrase} ") }
+}
+
+// Makes each tap on its beat, counted from now, and then waits for two beats more.
+fn Player.dance(edit self, taps: [(F64, Str)], beat_time: Duration = beat) {
+  var now = 0s
+  for (beats, typed) in taps {
+    due = beat_time * ((100.0 * beats).round().to_int() else panic("it isn't a number")) / 100
+    @press("", then: due - now)
+    @press(typed)
+    now = due
+  }
+
+  @press("", then: 2 * beat_time)
+}
+
+// On the first course of seed 7, the head leaps the first wide gap alone.
+fn Player.lose_run(edit self) {
+  @press(" ")
+  @dance([(1.0, "fj"), (2.0, "fj"), (3.0, "fj"), (4.0, "fj"), (5.0, "fj"), (6.0, "d")])
+}
+
+test "the tail's place is shown from the start, and moves as the tail lands" {
+  var player = Player()
+  player.press(" fj", then: beat - 25ms)
+  player.expect_shown(["Pole 1 of 16"])
+  player.press("", then: 25ms)
+  player.expect_shown(["Pole 2 of 16"])
+}
+
+test "the tail's place stays on the screen after a tear" {
+  var player = Player()
+  player.lose_run()
+  player.expect_shown(["The cloth tore!", "Applause 140", "Pole 6 of 16"])
 }
