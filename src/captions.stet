@@ -2,7 +2,7 @@
 import extra/tui { Frame, Run, Style }
 import ./costume { cloth_paint }
 import ./coach { advice, hint_for }
-import ./crowd { timing_at }
+import ./crowd { Crowd, Tally, timing_at }
 import ./dancer { Leap, ticks_per_beat }
 import ./game { Game }
 import ./keys { key_for }
@@ -171,7 +171,10 @@ pub fn draw_corner(edit frame: Frame, game: Game) {
     return
   }
 
-  put_panel(edit frame, [[place_label(game.performance.lion)]])
+  performance = game.performance
+  var lines: List<List<Run>> = [[place_label(performance.lion)]]
+  if performance.lion.outcome is not none { lines += counts_table(performance.crowd) }
+  put_panel(edit frame, lines)
 }
 
 // Puts the lines at the frame's top left, on a plain patch that's just large enough for them.
@@ -185,4 +188,21 @@ fn put_panel(edit frame: Frame, lines: [List<Run>]) {
 
 fn place_label(lion: Lion) -> Run {
   run("Pole {lion.course.pole_number(lion.place)} of {lion.course.pole_count()}", white)
+}
+
+fn counts_table(crowd: Crowd) -> List<List<Run>> {
+  [
+    [run("      early  on the beat  late", gray)],
+    counts_row("Head", crowd.tally(:head)),
+    counts_row("Tail", crowd.tally(:tail)),
+  ]
+}
+
+fn counts_row(title: Str, tally: Tally) -> List<Run> {
+  [
+    run(title, gold),
+    run("{tally.early}".pad_start(5), red),
+    run("{tally.on_beat}".pad_start(10), green),
+    run("{tally.late}".pad_start(10), red),
+  ]
 }

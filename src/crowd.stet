@@ -1,6 +1,7 @@
 // The crowd applauds each landing that falls on a drumbeat. The drum sounds at tick 0, and then
 // once in every `ticks_per_beat`.
 import ./dancer { Leap, ticks_per_beat }
+import ./lion { Half }
 
 // A landing counts as on the beat if it's no more than this early or late.
 pub const beat_window_ticks = 18
@@ -33,16 +34,23 @@ table applause_for(leap: Leap) -> Int {
   :long  => 25
 }
 
+// How many of one dancer's safe landings had each timing.
+pub data Tally { early: Size = 0, on_beat: Size = 0, late: Size = 0 }
+
 pub type Crowd {
   pub readonly applause: Size,
   // How many landings in a row were on the beat.
   pub readonly streak: Size = 0,
   pub readonly last_landing_tick: Size? = none,
+  // The head's, and then the tail's.
+  pub readonly tallies: [Tally; 2] = [Tally {}, Tally {}],
 }
 
 pub fn Crowd.new(applause: Size) -> Crowd { Crowd { applause } }
 
 pub fn Crowd.multiplier(self) -> Int { min(1 + @streak / landings_per_multiplier, max_multiplier) }
+
+pub fn Crowd.tally(self, half: Half) -> Tally { @tallies[Int(half)] }
 
 // Call this at every tick, with the leaps that landed in it.
 pub fn Crowd.watch(edit self, tick: Size, landings: [Leap?; 2]) {
@@ -51,13 +59,21 @@ pub fn Crowd.watch(edit self, tick: Size, landings: [Leap?; 2]) {
     == (timing_at(tick) is :on_beat and (landings[0] is not none or landings[1] is not none))
 
   if @last_landing_tick is some(last) and tick - last > patience_ticks { @streak = 0 }
-  if landings[0] is some(leap) { @see_landing(tick, leap) }
-  if landings[1] is some(leap) { @see_landing(tick, leap) }
+  if landings[0] is some(leap) { @see_landing(tick, :head, leap) }
+  if landings[1] is some(leap) { @see_landing(tick, :tail, leap) }
 }
 
-fn Crowd.see_landing(edit self, tick: Size, leap: Leap) {
+fn Crowd.see_landing(edit self, tick: Size, half: Half, leap: Leap) {
   @last_landing_tick = tick
-  if timing_at(tick) is :on_beat {
+  timing = timing_at(tick)
+  edit tally = @tallies[Int(half)]
+  match timing {
+    :early => tally.early += 1
+    :on_beat => tally.on_beat += 1
+    :late => tally.late += 1
+  }
+
+  if timing is :on_beat {
     @applause += applause_for(leap) * @multiplier()
     @streak += 1
   } else {

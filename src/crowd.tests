@@ -33,3 +33,13 @@ test "the streak ends after four beats with no landing" {
   crowd.watch(1101, [none, none])
   expect crowd.streak == 0 and crowd.applause == 80
 }
+
+test "each landing is counted for its own dancer, by how it was timed" {
+  var crowd = after_beats(3)
+  crowd.watch(419, [:long, :short])
+  crowd.watch(500, [none, none])
+  crowd.watch(581, [none, :short])
+  crowd.watch(681, [none, :long])
+  expect crowd.tally(:head) == Tally { early: 0, on_beat: 3, late: 1 }
+  expect crowd.tally(:tail) == Tally { early: 2, on_beat: 0, late: 1 }
+}

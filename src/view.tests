@@ -103,10 +103,13 @@ test "the stage on the screen is that of the dance as it is now" {
     var frame = tui.Frame.new((80, 21))
     stage.draw(edit frame, player.game.performance)
     (screen, scene) = (pixels_of(player.frame()), pixels_of(frame))
+
+    // The corner has the tail's place, and once the dance has ended, the counts too.
+    has_ended = player.game.performance.lion.outcome is not none
+    (text_width, text_height) = if has_ended { (32, 8) } else { (14, 2) }
     for y in 0..scene.height {
       for x in 0..scene.width {
-        is_under_label = y < 2 and x < " Pole 1 of 16 ".size
-        if not is_under_label { expect screen.at(x, y + 4) == scene.at(x, y) }
+        if x >= text_width or y >= text_height { expect screen.at(x, y + 4) == scene.at(x, y) }
       }
     }
   }
@@ -369,8 +372,54 @@ test "the tail's place is shown from the start, and moves as the tail lands" {
   player.expect_shown(["Pole 2 of 16"])
 }
 
-test "the tail's place stays on the screen after a tear" {
+// Returns the early, on the beat and late counts on the screen, for the head and then the tail.
+fn Player.counts(edit self) -> List<Int> {
+  screen = @frame().text()
+  lines = screen.lines()
+  top = lines.find_where(line => line.contains("early  on the beat  late")) else return []
+  expect lines[top + 1].starts_with(" Head ") and lines[top + 2].starts_with(" Tail ")
+  lines[top + 1..top + 3].flat_map(line => line.words().filter_map(word => word.to_int()))
+}
+
+test "the tail's place and the counts stay on the screen after a tear, until the player moves on" {
   var player = Player()
   player.lose_run()
   player.expect_shown(["The cloth tore!", "Applause 140", "Pole 6 of 16"])
+  player.press("fj", then: 1m)
+  expect player.counts() == [0, 5, 0, 0, 5, 0]
+  player.press(" ")
+  expect player.counts() == []
+}
+
+test "each hand's landings are counted as early, on the beat or late" {
+  var player = Player()
+  player.press(" ")
+  player.dance([(1.0, "f"), (1.3, "j"), (2.7, "f"), (3.0, "j"), (5.0, "j")])
+  player.expect_shown(["The tail ran into the head,", "Applause 20", "Pole 3 of 16"])
+  expect player.counts() == [1, 1, 0, 0, 1, 1]
+}
+
+test "a missed pole isn't counted, and nor is the landing that's made with it" {
+  var player = Player()
+  player.press(" ")
+  for _ in 0..6 { player.press("fj", then: beat) }
+  player.expect_shown(["The head leapt where", "Pole 6 of 16"])
+  expect player.counts() == [0, 5, 0, 0, 5, 0]
+}
+
+// Presses the lit keys on every second beat, until the dance ends.
+fn Player.follow_lit_keys(edit self) {
+  for _ in 0..44 {
+    if @game.performance.lion.outcome is not none { return }
+    @press(@lit_keys(), then: 1m * 2 / @game.performance.beats_per_minute())
+  }
+}
+
+test "the counts are of one course alone" {
+  var player = Player()
+  player.press(" ")
+  player.follow_lit_keys()
+  expect player.counts() == [0, 15, 0, 0, 15, 0]
+  player.press(" j", then: 1s)
+  expect player.game.performance.level == 2 and player.counts() == [0, 0, 0, 0, 0, 0]
 }
