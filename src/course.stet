@@ -36,6 +36,9 @@ pub fn Course.pole_number(self, slot: Size) -> Size {
 
 pub fn Course.pole_count(self) -> Size { @pole_number(@last_pole()) }
 
+// A lion can begin with its tail on any pole but the last.
+pub spec fn Course.can_begin_at(self, slot: Int) -> Bool { @has_pole(slot) and slot < @last_pole() }
+
 pub fn Course.lettuce(self) -> Int { @last_pole() + slots_to_lettuce }
 
 // Courses get longer and have more wide gaps up to this level.

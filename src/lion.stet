@@ -44,10 +44,13 @@ pub type Lion {
   claim if @outcome is none and @head.early_tap is not none { @head.is_airborne() }
   claim if @outcome is none and @tail.early_tap is not none { @tail.is_airborne() }
 
-pub fn Lion.new(take course: Course) -> Lion {
+// The tail stands in the slot `mark`, and the head on the next pole, even across a wide gap.
+pub fn Lion.new(take course: Course, mark: Size = 0) -> Lion {
+  proved require course.can_begin_at(mark)
   claim result.outcome is none
 
-  Lion { course, head: Dancer.new(1), tail: Dancer.new(0), place: 0 }
+  next_pole = if course.has_pole(mark + 1) { mark + 1 } else { mark + 2 }
+  Lion { course, head: Dancer.new(next_pole), tail: Dancer.new(mark), place: mark }
 }
 
 pub fn Lion.dancer(self, half: Half) -> Dancer {

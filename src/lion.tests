@@ -77,3 +77,10 @@ test "the tail's place doesn't move for a missed pole, or at the moment that the
   expect after("=-", [(0, :head, :long), (0, :tail, :long)]).place == 0
   expect after("=", [(0, :head, :short), (0, :tail, :short)]).place == 0
 }
+
+test "a lion can begin on a later pole, even astride a wide gap" {
+  (mark, head, strain) = each((1, 2, 0), (2, 4, 66), (4, 5, 0))
+  lion = Lion.new(course_of("-=-"), mark)
+  expect (lion.tail.slot, lion.place, lion.head.slot) == (mark, mark, head)
+  expect lion.strain() == strain and lion.outcome is none
+}

@@ -15,13 +15,14 @@ pub fn lead(edit lion: Lion) {
   lion.tap(:tail, leap_from(lion.course, lion.tail.slot))
 }
 
-// Dances the whole course with the same taps and ticks that a player has.
-pub fn cross(take course: Course) -> Lion {
+// Dances the course from the mark on, with the same taps and ticks that a player has.
+pub fn cross(take course: Course, mark: Size = 0) -> Lion {
+  proved require course.can_begin_at(mark)
   claim terminates
   claim never panics
   claim result.outcome == :won and result.course.slots == old course.slots
 
-  var lion = Lion.new(course)
+  var lion = Lion.new(course, mark)
   while lion.outcome is none {
     // This is the whole argument: a lion in step is safe, and stays in step as it moves forward.
     invariant lion.course.slots == old course.slots and is_in_step(lion)

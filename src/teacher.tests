@@ -5,6 +5,8 @@ import ./helpers { course_of }
 
 expect cross(course_of(each("", "-", "=", "===", "-=-==--"))).outcome == :won
 
+expect cross(course_of("-=-==--"), mark: each(0, 1, 2, 4, 5, 7, 9, 10)).outcome == :won
+
 test "a player who taps up to a fifth of a beat off can cross without stopping" (
   seed: Int,
   level: Level,

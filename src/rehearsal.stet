@@ -1,0 +1,19 @@
+// A rehearsal is a series of attempts at one course. Each begins with the tail on the mark.
+import ./course { Course }
+import ./lion { Lion }
+
+// Returns the slot where the tail begins next, after a dance that it began on `mark`.
+pub fn next_mark(lion: Lion, mark: Size) -> Size {
+  match lion.outcome {
+    none => mark
+    some(:won) => 0
+    some(:torn | :tripped | :missed_pole(_)) =>
+      max(mark, pole_before(lion.course, pole_before(lion.course, lion.place)))
+  }
+}
+
+// There's nothing before the first pole, so that one stands in.
+fn pole_before(course: Course, slot: Size) -> Size {
+  if slot == 0 { return 0 }
+  if course.has_pole(slot - 1) { slot - 1 } else { slot - 2 }
+}
