@@ -9,6 +9,7 @@ import ./keys { key_for }
 import ./lion { Half, Lion, Outcome, Strain, tearing_strain }
 import ./performance { Performance }
 import ./picture { Paint }
+import ./rehearsal { Request }
 import ./stage { night }
 
 const meter_cells = 16
@@ -57,7 +58,9 @@ pub fn draw_status(edit frame: Frame, game: Game) {
 // At 80 columns, this and the score each have room for 24 cells.
 fn billing(game: Game) -> List<Run> {
   if game.is_demonstration() { return [run("Demonstration", white)] }
-  [run("Level {game.performance.level}", white), run("  Best {game.best()}", gray)]
+  level = run("Level {game.performance.level}", white)
+  if game.is_rehearsal() { return [run("Rehearsal  ", green), level] }
+  [level, run("  Best {game.best()}", gray)]
 }
 
 fn score(game: Game) -> List<Run> {
@@ -87,15 +90,19 @@ pub fn draw_message(edit frame: Frame, game: Game) { put_line(edit frame, [], me
 
 fn message(game: Game) -> List<Run> {
   if game.is_demonstration() {
-    return [run("Lion Dance on Poles", gold), run("  Space: start", white)]
+    return [run("Lion Dance on Poles", gold), run("  Space: start  1-8: rehearse a level", white)]
   }
 
   outcome = game.performance.lion.outcome else return [run(advice(game.performance), white)]
-  if outcome is :won {
-    return [run(news_of(outcome), gold), run("  Space: next course", white)]
+  next = if game.is_rehearsal() {
+    "another attempt"
+  } else if outcome is :won {
+    "next course"
+  } else {
+    "new run"
   }
 
-  [run(news_of(outcome), red), run("  Space: new run", white)]
+  [run(news_of(outcome), if outcome is :won { gold } else { red }), run("  Space: {next}", white)]
 }
 
 table news_of(outcome: Outcome) -> Str {
@@ -173,6 +180,7 @@ pub fn draw_corner(edit frame: Frame, game: Game) {
 
   performance = game.performance
   var lines: List<List<Run>> = [[place_label(performance.lion)]]
+  lines += request_labels(game)
   if performance.lion.outcome is not none { lines += counts_table(performance.crowd) }
   put_panel(edit frame, lines)
 }
@@ -188,6 +196,26 @@ fn put_panel(edit frame: Frame, lines: [List<Run>]) {
 
 fn place_label(lion: Lion) -> Run {
   run("Pole {lion.course.pole_number(lion.place)} of {lion.course.pole_count()}", white)
+}
+
+// Names the rehearsal keys that work now.
+fn request_labels(game: Game) -> List<List<Run>> {
+  rows: List<List<(Request, Str)>> = [
+    [(:lost_course, "R: rehearse this course")],
+    if game.is_rehearsal() {
+      [(:fresh_course(1), "1-8: new course"), (:leave, "Esc: leave")]
+    } else {
+      [(:fresh_course(1), "1-8: rehearse a level")]
+    },
+  ]
+
+  var lines = List<List<Run>>()
+  for row in rows {
+    labels = row.filter(((request, _)) => game.allows(request)).map(((_, label)) => label)
+    if not labels.is_empty() { lines.push([run(labels.join("  "), gray)]) }
+  }
+
+  lines
 }
 
 fn counts_table(crowd: Crowd) -> List<List<Run>> {

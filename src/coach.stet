@@ -1,4 +1,4 @@
-// The help that a player gets on the first level.
+// The help that a player gets on the first level of a run, and in every rehearsal.
 import ./dancer { Leap }
 import ./lion { Half, Lion }
 import ./performance { Performance }
@@ -29,7 +29,8 @@ fn is_due(lion: Lion, half: Half) -> Bool {
 // Returns the leap that would take this dancer on to the next pole, or none if there's no help.
 fn next_leap(performance: Performance, half: Half) -> Leap? {
   lion = performance.lion
-  if performance.level > 1 or lion.outcome is not none { return none }
+  is_coached = performance.level == 1 or performance.rehearsal is not none
+  if not is_coached or lion.outcome is not none { return none }
 
   slot = lion.dancer(half).slot
   goal = if half is :head { lion.course.lettuce() } else { lion.course.last_pole() }

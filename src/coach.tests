@@ -1,6 +1,7 @@
 import random
 import ./course { lay_out }
 import ./helpers { course_of }
+import ./rehearsal { Rehearsal }
 
 test "the coach talks the player over a wide gap" {
   var performance = Performance.new(:player, course_of("=-"), level: 1, applause: 0, now: 0s)
@@ -36,7 +37,7 @@ test "no key is lit for a dancer whose last leap has begun" {
   expect hint_for(performance, each(Half.all)) is none
 }
 
-test "there's no help after the first level" {
+test "there's no help after the first level of a run" {
   performance = Performance.new(:player, course_of("=-"), level: 2, applause: 0, now: 0s)
   expect hint_for(performance, each(Half.all)) is none and advice(performance) == ""
 }
@@ -105,4 +106,11 @@ test "a tail that meets the coach's deadline is safe" {
   performance.tap(:tail, tail_leap, now)
   performance.advance_to(10s)
   expect performance.lion.outcome is none | some(:won)
+}
+
+test "a rehearsal of any level has the first level's help" {
+  rehearsal = Rehearsal { mark: 0 }
+  performance = Performance.new(:player, course_of("=-"), each(1..=8), 0, 0s, rehearsal)
+  expect hint_for(performance, :head) == :long and hint_for(performance, :tail) == :short
+  expect advice(performance).starts_with("Wide gap!")
 }

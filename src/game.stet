@@ -1,12 +1,14 @@
 // Leads from one performance to the next. A run is a series of courses, and lasts until a tear or a
-// fall. Before the first run, the teacher gives a demonstration.
+// fall. Between runs the player can rehearse, and on the title screen the teacher gives a
+// demonstration.
 part promises
 
 import random
-import ./course { Level, lay_out, top_level }
+import ./course { Course, Level, lay_out, top_level }
 import ./dancer { Leap, ticks_per_beat }
 import ./lion { Half, Lion }
 import ./performance { Performance, has_tapped, has_waited, is_later }
+import ./rehearsal { Rehearsal, Request, next_mark }
 import ./teacher { is_in_step, leap_from }
 
 const demonstration_level = 2
@@ -14,7 +16,9 @@ const demonstration_encore_ticks = 8 * ticks_per_beat
 
 pub type Game {
   seed: Int,
+  // How many courses have been laid out for runs, and how many for rehearsals.
   courses_played: Size = 0,
+  courses_rehearsed: Size = 0,
   best_earlier_run: Size = 0,
   pub readonly performance: Performance,
 }
@@ -28,10 +32,13 @@ fn demonstration(seed: Int, now: Duration) -> Performance {
 
 pub fn Game.is_demonstration(self) -> Bool { @performance.performer is :teacher }
 
+pub fn Game.is_rehearsal(self) -> Bool { @performance.rehearsal is not none }
+
+pub fn Game.is_run(self) -> Bool { not @is_demonstration() and not @is_rehearsal() }
+
 // Returns the most applause that any of the player's runs has had, including this one.
 pub fn Game.best(self) -> Size {
-  if @is_demonstration() { return @best_earlier_run }
-  max(@best_earlier_run, @performance.crowd.applause)
+  if @is_run() { max(@best_earlier_run, @performance.crowd.applause) } else { @best_earlier_run }
 }
 
 pub fn Game.advance_to(edit self, now: Duration) {
@@ -51,23 +58,25 @@ pub fn Game.tap(edit self, half: Half, leap: Leap, now: Duration) {
   if not @is_demonstration() { @performance.tap(half, leap, now) }
 }
 
-// Starts the next course after a win, or else a new run. It does nothing in the middle of a dance.
+// Starts a rehearsal's next attempt, a run's next course after a win, or else a new run. It does
+// nothing in the middle of a dance.
 pub fn Game.go_on(edit self, now: Duration) {
   spec last = old @performance
   claim if last.performer is :player and last.lion.outcome is none { identical(self, old self) }
 
   // Only a win of the player's own carries a run on.
-  claim if last.performer is :teacher or last.lion.has_lost() {
+  claim if last.performer is :teacher or (last.rehearsal is none and last.lion.has_lost()) {
     @performance.level == 1 and @performance.crowd.applause == 0
   }
 
-  claim if last.performer is :player and last.lion.outcome == :won {
+  claim if (old self).is_run() and last.lion.outcome == :won {
     @performance.level == min(last.level + 1, top_level)
       and @performance.crowd.applause == last.crowd.applause
   }
 
   if @is_demonstration() { return @start_course(level: 1, applause: 0, now: now) }
   outcome = @performance.lion.outcome else return
+  if @is_rehearsal() { return @try_again(now) }
   match outcome {
     :won => @start_course(min(@performance.level + 1, top_level), @performance.crowd.applause, now)
     :torn | :tripped | :missed_pole(_) => @start_course(level: 1, applause: 0, now: now)
@@ -77,6 +86,46 @@ pub fn Game.go_on(edit self, now: Duration) {
 fn Game.start_course(edit self, level: Level, applause: Size, now: Duration) {
   var rng = random.stream(@seed, @courses_played)
   @courses_played += 1
+  @begin(Performance.new(:player, lay_out(edit rng, level), level, applause, now))
+}
+
+fn Game.begin(edit self, take performance: Performance) {
   @best_earlier_run = @best()
-  @performance = Performance.new(:player, lay_out(edit rng, level), level, applause, now)
+  @performance = performance
+}
+
+// Says whether this request would do anything now.
+pub fn Game.allows(self, request: Request) -> Bool {
+  has_lost_run = @is_run() and @performance.lion.has_lost()
+  match request {
+    :fresh_course(_) => has_lost_run or not @is_run()
+    :lost_course => has_lost_run
+    :leave => @is_rehearsal()
+  }
+}
+
+pub fn Game.obey(edit self, request: Request, now: Duration) {
+  if not @allows(request) { return }
+  match request {
+    :fresh_course(level) => @rehearse_fresh_course(level, now)
+    :lost_course => @try_again(now)
+    :leave => @begin(demonstration(@seed, now))
+  }
+}
+
+fn Game.rehearse_fresh_course(edit self, level: Level, now: Duration) {
+  // Runs count their streams up from 0, so a rehearsal neither uses one up nor gives one away.
+  @courses_rehearsed += 1
+  var rng = random.stream(@seed, -@courses_rehearsed)
+  @begin(@attempt(lay_out(edit rng, level), level, mark: 0, now: now))
+}
+
+// Begins an attempt at the course that's on the stage.
+fn Game.try_again(edit self, now: Duration) {
+  mark = next_mark(@performance.lion, @performance.mark())
+  @begin(@attempt(@performance.lion.course, @performance.level, mark, now))
+}
+
+fn Game.attempt(self, take course: Course, level: Level, mark: Size, now: Duration) -> Performance {
+  Performance.new(:player, course, level, 0, now, Rehearsal { mark })
 }

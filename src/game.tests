@@ -1,4 +1,4 @@
-import ./course { Course }
+import ./course { Height }
 import ./teacher { leap_from }
 
 fn started() -> Game {
@@ -123,5 +123,29 @@ test "every level is won with the hands as far apart as the proof allows" (seed:
 
     uneven_hands_can_cross(edit game, start, moves)
     expect game.performance.level == level and game.performance.lion.outcome == :won
+  }
+}
+
+// Returns the courses of three rehearsals in a row.
+fn rehearsed_courses(seed: Int) -> List<List<Height?>> {
+  var game = Game.new(seed), courses = List<List<Height?>>()
+  for _ in 0..3 {
+    game.obey(:fresh_course(1), 0s)
+    courses.push(game.performance.lion.course.slots)
+  }
+
+  courses
+}
+
+test "each rehearsal has a fresh course, which follows the seed and isn't one of the runs'" {
+  courses = rehearsed_courses(7)
+  expect courses == rehearsed_courses(7) and courses != rehearsed_courses(8)
+  expect courses[0] != courses[1] and courses[1] != courses[2]
+  var game = Game.new(7)
+  for run in 0..4 {
+    game.go_on(2s * run)
+    expect not courses.has(game.performance.lion.course.slots)
+    game.tap(:tail, :short, 2s * run)
+    game.advance_to(2s * run + 1s)
   }
 }

@@ -1,7 +1,10 @@
-// The keys that dance. The index fingers make short leaps, and the middle fingers long ones.
+// The keys that dance, and the keys that rehearse.
+import extra/tui { Key }
 import ./dancer { Leap }
 import ./lion { Half }
+import ./rehearsal { Request }
 
+// The index fingers make short leaps, and the middle fingers long ones.
 pub table key_for(half: Half, leap: Leap) -> Char {
   :head | :long  => 'd'
   :head | :short => 'f'
@@ -27,4 +30,13 @@ pub fn move_for(key: Char) -> (Half, Leap)? {
   }
 
   none
+}
+
+pub fn request_for(key: Key) -> Request? {
+  match key {
+    :char(digit) if digit is '1'..='8' => :fresh_course(Int(digit) - Int('0'))
+    :char('r' | 'R') => :lost_course
+    :escape => :leave
+    else => none
+  }
 }

@@ -68,7 +68,7 @@ pub fn Lion.strain(self) -> Strain {
   strain_at(@span())
 }
 
-pub spec fn Lion.has_lost(self) -> Bool { @outcome is some(:torn | :tripped | :missed_pole(_)) }
+pub fn Lion.has_lost(self) -> Bool { @outcome is some(:torn | :tripped | :missed_pole(_)) }
 
 fn judge(course: Course, head: Dancer, tail: Dancer) -> Outcome? {
   span = head.position() - tail.position()
@@ -153,7 +153,7 @@ pub fn Lion.tick(edit self) -> [Leap?; 2] {
 
   // This comes before the next take-off, so that nobody leaps from thin air.
   @outcome = judge(@course, @head, @tail)
-  if @outcome is some(:torn | :tripped | :missed_pole(_)) { return [none, none] }
+  if @has_lost() { return [none, none] }
   if landings[1] is not none { @place = @tail.slot }
   if @outcome is none {
     @head.take_off()

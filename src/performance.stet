@@ -5,6 +5,7 @@ import ./course { Course, Level }
 import ./crowd { Crowd, is_on_beat }
 import ./dancer { Leap, has_flown, is_unhurried, ticks_per_beat }
 import ./lion { Half, Lion, Verdict }
+import ./rehearsal { Rehearsal }
 import ./teacher
 
 pub type Performer = player | teacher
@@ -17,6 +18,8 @@ pub data Tap { half: Half, leap: Leap, at: Duration, verdict: Verdict }
 pub type Performance {
   pub readonly performer: Performer,
   pub readonly level: Level,
+  // This is none in a run, and in the demonstration.
+  pub readonly rehearsal: Rehearsal?,
   pub readonly lion: Lion,
   pub readonly crowd: Crowd,
   // How long the program had been running at the first drumbeat.
@@ -47,9 +50,16 @@ pub fn Performance.new(
   level: Level,
   applause: Size,
   now: Duration,
+  rehearsal: Rehearsal? = none,
 ) -> Performance {
-  Performance { performer, level, lion: Lion.new(course), crowd: Crowd.new(applause), start: now }
+  lion = Lion.new(course, mark_of(rehearsal))
+  Performance { performer, level, rehearsal, lion, crowd: Crowd.new(applause), start: now }
 }
+
+// Outside a rehearsal, the tail always begins on the first pole.
+fn mark_of(rehearsal: Rehearsal?) -> Size { rehearsal?.mark else 0 }
+
+pub fn Performance.mark(self) -> Size { mark_of(@rehearsal) }
 
 pub fn Performance.beats_per_minute(self) -> Int { 88 + 8 * @level }
 
@@ -192,6 +202,7 @@ pub spec fn Performance.partner_for(self, half: Half, now: Duration) -> Tap? {
 // Both are the same performance, and if it had ended, its end still stands.
 pub spec fn is_later(before: Performance, after: Performance) -> Bool {
   (after.performer, after.level, after.start) == (before.performer, before.level, before.start)
+    and after.rehearsal == before.rehearsal
     and identical(after.lion.course, before.lion.course)
     and 0 <= after.ticks_danced() - before.ticks_danced() <= after.tick - before.tick
     and if before.lion.outcome is not none {

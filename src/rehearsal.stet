@@ -1,6 +1,12 @@
 // A rehearsal is a series of attempts at one course. Each begins with the tail on the mark.
-import ./course { Course }
+import ./course { Course, Level }
 import ./lion { Lion }
+
+// `mark` is the slot where this attempt's tail began.
+pub data Rehearsal { mark: Size }
+
+// What the player can ask for with the rehearsal keys.
+pub type Request = fresh_course(Level) | lost_course | leave
 
 // Returns the slot where the tail begins next, after a dance that it began on `mark`.
 pub fn next_mark(lion: Lion, mark: Size) -> Size {

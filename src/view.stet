@@ -34,8 +34,10 @@ fn handle(edit game: Game, event: tui.Event) -> Bool {
     move == (tapped_half, tapped_leap) and last ui.elapsed returned now
   }
 
-  // Only Space or Enter moves on, so a tap that comes too late can't wipe out how a dance ended.
+  // Only Space, Enter or a rehearsal key moves on, so a tap that comes too late can't wipe out how
+  // a dance ended.
   claim before Game.go_on(_, _) { event is :key(:char(' ') | :enter, :plain) }
+  claim before Game.obey(_, _, _) { move is none }
 
   :key(key, :plain) = event else return false
   match key {
@@ -43,6 +45,7 @@ fn handle(edit game: Game, event: tui.Event) -> Bool {
     :char(' ') | :enter => game.go_on(ui.elapsed())
     :char(letter) if keys.move_for(letter) is some((half, leap)) =>
       game.tap(half, leap, ui.elapsed())
+    _ if keys.request_for(key) is some(request) => game.obey(request, ui.elapsed())
     else => return false
   }
 

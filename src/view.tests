@@ -1,4 +1,5 @@
 // A Session runs the view with no terminal.
+import ./course { Height }
 import ./helpers { pixels_of }
 import ./lion { Half }
 
@@ -67,6 +68,8 @@ test "both hands count when their keys arrive together, or within one frame" {
   expect player.slots() == (2, 1) and player.game.performance.lion.outcome is none
 }
 
+const keys_to_try: [Str] = [" ", "d", "f", "j", "k", "fj", "dj", "r", "1", "8", "\x1b"]
+
 test "any keys can be pressed on a screen of any size" (
   columns: u8,
   rows: u8,
@@ -74,7 +77,7 @@ test "any keys can be pressed on a screen of any size" (
 ) {
   var player = Player((Int(columns), rows / 4))
   for (key, wait) in steps.first_items(12) {
-    player.press([" ", "d", "f", "j", "k", "fj", "dj"][key % 7], then: 10ms * Int(wait))
+    player.press(keys_to_try[Int(key) % keys_to_try.size], then: 10ms * Int(wait))
   }
 }
 
@@ -104,9 +107,9 @@ test "the stage on the screen is that of the dance as it is now" {
     stage.draw(edit frame, player.game.performance)
     (screen, scene) = (pixels_of(player.frame()), pixels_of(frame))
 
-    // The corner has the tail's place, and once the dance has ended, the counts too.
+    // The corner has the tail's place, and after a loss, the counts and the keys that rehearse.
     has_ended = player.game.performance.lion.outcome is not none
-    (text_width, text_height) = if has_ended { (32, 8) } else { (14, 2) }
+    (text_width, text_height) = if has_ended { (32, 12) } else { (14, 2) }
     for y in 0..scene.height {
       for x in 0..scene.width {
         if x >= text_width or y >= text_height { expect screen.at(x, y + 4) == scene.at(x, y) }
@@ -422,4 +425,161 @@ test "the counts are of one course alone" {
   expect player.counts() == [0, 15, 0, 0, 15, 0]
   player.press(" j", then: 1s)
   expect player.game.performance.level == 2 and player.counts() == [0, 0, 0, 0, 0, 0]
+}
+
+const run_up: List<(F64, Str)> = [(1.0, "fj"), (2.0, "fj"), (3.0, "dj")]
+
+fn Player.course(self) -> List<Height?> { @game.performance.lion.course.slots }
+
+test "R rehearses the lost course, from two poles before the tail's place" {
+  var player = Player()
+  player.lose_run()
+  lost = player.course()
+  player.press(each("r", "R"))
+  player.expect_shown(["Rehearsal  Level 1", "Pole 4 of 16", "Applause 0"])
+  expect player.course() == lost and player.lit_keys() == "FJ" and player.counts() == []
+}
+
+test "R begins at pole 1 after an early fall" {
+  var player = Player()
+  player.press(" ")
+  player.dance([(1.0, "f"), (1.3, "j"), (2.7, "f"), (3.0, "j"), (5.0, "j")])
+  player.press("r")
+  player.expect_shown(["Rehearsal  Level 1", "Pole 1 of 16"])
+}
+
+test "R rehearses a later course at its own level, with none of the run's applause" {
+  var player = Player()
+  player.press(" ")
+  player.follow_lit_keys()
+  player.press(" j", then: 1s)
+  lost = player.course()
+  player.press("r")
+  player.expect_shown(["Rehearsal  Level 2", "Pole 1 of 20", "Applause 0"])
+  expect player.course() == lost and player.lit_keys() == "FJ"
+}
+
+test "the lettuce ends an attempt, and leads back to pole 1 of the same course" {
+  var player = Player()
+  player.lose_run()
+  player.press("r")
+  course = player.course()
+  player.dance(
+    run_up + [
+      (5.0, "fk"),
+      (7.0, "fj"),
+      (8.0, "fj"),
+      (9.0, "fj"),
+      (10.0, "fj"),
+      (11.0, "dj"),
+      (13.0, "fk"),
+      (15.0, "fj"),
+      (16.0, "dj"),
+    ]
+  )
+
+  player.expect_shown(["The lion has the lettuce!", "Applause 810", "Pole 16 of 16"])
+  expect player.counts() == [0, 12, 0, 0, 12, 0]
+  player.press(each(" ", "\r"))
+  player.expect_shown(["Rehearsal  Level 1", "Pole 1 of 16", "Applause 0"])
+  expect player.course() == course
+  player.press("\x1b")
+  player.expect_shown(["Demonstration", "Best 140"])
+}
+
+test "a fall moves the mark on, even to a wide gap, and never back" {
+  var player = Player()
+  player.lose_run()
+  player.press("r")
+  player.dance(run_up + [(5.0, "fk"), (7.0, "fj"), (9.0, "j")])
+  player.expect_shown(["The tail ran into the head,", "Applause 185", "Pole 9 of 16"])
+  player.press(" ")
+  player.expect_shown(["Pole 7 of 16", "66%"])
+  expect player.lit_keys() == "FK"
+
+  player.dance([(1.0, "f")])
+  player.expect_shown(["The cloth tore!"])
+  expect player.counts() == [0, 0, 0, 0, 0, 0]
+  player.press(" ")
+  player.expect_shown(["Pole 7 of 16"])
+  player.dance([(1.0, "fk")])
+  player.expect_shown(["Applause 35", "Pole 8 of 16", "0%"])
+}
+
+test "Space and Enter do nothing in mid-attempt" {
+  var player = Player()
+  player.press("1fj", then: beat)
+  player.press(" \r")
+  player.expect_shown(["Pole 2 of 16", "Applause 20"])
+}
+
+test "1 to 8 rehearse a level, from the title screen, a lost run or a rehearsal" {
+  (level, before) = (each(1..=8), each("", " j", "3", "3j"))
+  var player = Player()
+  player.press(before, then: 1s)
+  player.press("{level}")
+  player.expect_shown(["Rehearsal  Level {level}", "Pole 1 of {12 + 4 * level}"])
+  expect player.lit_keys() == "FJ" and player.frame().text().contains("Tap the lit keys")
+}
+
+test "Esc leaves a rehearsal at any moment" {
+  var player = Player()
+  player.press(each("2", "2fj", "2j"), then: each(200ms, 2s))
+  player.press("\x1b")
+  player.expect_shown(["Demonstration", "Best 0", "Space: start"])
+}
+
+// Expects that these keys leave the screen and the dance as they would have been.
+fn Player.expect_ignored(edit self, typed: Str) {
+  for key in typed.chars {
+    (screen, start) = (@frame().text(), @game.performance.start)
+    @press("{key}")
+    expect @frame().text() == screen and @game.performance.start == start
+  }
+}
+
+test "the rehearsal keys do nothing during a run, or between its courses" {
+  var player = Player()
+  player.press(" fj", then: 2 * beat)
+  player.expect_ignored("3r-+\x1b")
+  player.follow_lit_keys()
+  player.expect_ignored("3r-+\x1b")
+  applause = player.game.performance.crowd.applause
+  player.press(" ")
+  player.expect_shown(["Level 2", "Applause {applause}", "Pole 1 of 20"])
+  expect applause > 0 and player.counts() == []
+}
+
+test "a rehearsal key does nothing where it has no job" {
+  (before, typed) = each(("", "r-+\x1b09"), (" j", "-+\x1b09"), ("2", "r09"), ("2j", "r09"))
+  var player = Player()
+  player.press(before, then: 1s)
+  player.expect_ignored(typed)
+}
+
+// Returns the keys that the screen names, other than those that dance or quit.
+fn Player.named_keys(edit self) -> Text {
+  screen = @frame().text()
+  ["Space", "1-8", "R", "Esc"].filter(key => screen.contains(" {key}: ")).join(" ")
+}
+
+test "the screen names the keys that work" {
+  (typed, named) = each(
+    ("", "Space 1-8"),
+    (" ", ""),
+    (" j", "Space 1-8 R"),
+    ("4", "1-8 Esc"),
+    ("4j", "Space 1-8 Esc"),
+  )
+
+  var player = Player()
+  player.press(typed, then: 1s)
+  expect player.named_keys() == named
+}
+
+test "only Space is named between the courses of a run" {
+  var player = Player()
+  player.press(" ")
+  player.follow_lit_keys()
+  expect player.named_keys() == "Space"
 }
