@@ -180,6 +180,10 @@ pub fn draw_corner(edit frame: Frame, game: Game) {
 
   performance = game.performance
   var lines: List<List<Run>> = [[place_label(performance.lion)]]
+  if game.is_rehearsal() {
+    lines[0].push(run("   Speed {performance.speed().percent}%", green))
+  }
+
   lines += request_labels(game)
   if performance.lion.outcome is not none { lines += counts_table(performance.crowd) }
   put_panel(edit frame, lines)
@@ -202,6 +206,7 @@ fn place_label(lion: Lion) -> Run {
 fn request_labels(game: Game) -> List<List<Run>> {
   rows: List<List<(Request, Str)>> = [
     [(:lost_course, "R: rehearse this course")],
+    [(:change_speed(:slower), "-: slower"), (:change_speed(:faster), "+: faster")],
     if game.is_rehearsal() {
       [(:fresh_course(1), "1-8: new course"), (:leave, "Esc: leave")]
     } else {

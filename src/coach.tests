@@ -1,7 +1,7 @@
 import random
-import ./course { lay_out }
+import ./course { Level, lay_out }
 import ./helpers { course_of }
-import ./rehearsal { Rehearsal }
+import ./rehearsal { Rehearsal, Speed }
 
 test "the coach talks the player over a wide gap" {
   var performance = Performance.new(:player, course_of("=-"), level: 1, applause: 0, now: 0s)
@@ -42,13 +42,12 @@ test "there's no help after the first level of a run" {
   expect hint_for(performance, each(Half.all)) is none and advice(performance) == ""
 }
 
-test "the lit keys win, whenever they're pressed and whichever hand is first" (seed: Int) {
-  var rng = random.new(seed), now = 0s
-  var performance = Performance.new(:player, lay_out(edit rng, 1), level: 1, applause: 0, now: now)
-
+// Presses the lit keys until the dance ends, with either hand first and up to 60 ms between them.
+fn follow_lit_keys(edit performance: Performance, edit rng: random.Rng) {
   // Anything from a player who hardly looks up to one who lets every leap end.
   longest_wait_ms = each(30, 700, 1500)
-  while performance.lion.outcome is none and now < 2m {
+  var now = 0s
+  while performance.lion.outcome is none and now < 2m * 100 / performance.speed().percent {
     first = Half.all[rng.below(2)]
     lit = [first, first.other()].map(half => (half, hint_for(performance, half)))
     for (half, hint) in lit {
@@ -59,7 +58,26 @@ test "the lit keys win, whenever they're pressed and whichever hand is first" (s
     now += 1ms * rng.below(longest_wait_ms)
     performance.advance_to(now)
   }
+}
 
+test "the lit keys win, whenever they're pressed and whichever hand is first" (seed: Int) {
+  var rng = random.new(seed)
+  var performance = Performance.new(:player, lay_out(edit rng, 1), level: 1, applause: 0, now: 0s)
+  follow_lit_keys(edit performance, edit rng)
+  expect performance.lion.outcome == :won
+}
+
+test "the lit keys win a rehearsal too, from any mark and at any level and speed" (
+  seed: Int,
+  level: Level,
+  speed: Speed,
+) {
+  var rng = random.new(seed)
+  course = lay_out(edit rng, level)
+  slot = rng.below(course.last_pole())
+  mark = if course.has_pole(slot) { slot } else { slot - 1 }
+  var performance = Performance.new(:player, course, level, 0, 0s, Rehearsal { mark, speed })
+  follow_lit_keys(edit performance, edit rng)
   expect performance.lion.outcome == :won
 }
 
@@ -109,7 +127,7 @@ test "a tail that meets the coach's deadline is safe" {
 }
 
 test "a rehearsal of any level has the first level's help" {
-  rehearsal = Rehearsal { mark: 0 }
+  rehearsal = Rehearsal { mark: 0, speed: each(Speed.all) }
   performance = Performance.new(:player, course_of("=-"), each(1..=8), 0, 0s, rehearsal)
   expect hint_for(performance, :head) == :long and hint_for(performance, :tail) == :short
   expect advice(performance).starts_with("Wide gap!")

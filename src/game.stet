@@ -8,7 +8,7 @@ import ./course { Course, Level, lay_out, top_level }
 import ./dancer { Leap, ticks_per_beat }
 import ./lion { Half, Lion }
 import ./performance { Performance, has_tapped, has_waited, is_later }
-import ./rehearsal { Rehearsal, Request, next_mark }
+import ./rehearsal { Rehearsal, Request, Speed, Step, next_mark, speed_after }
 import ./teacher { is_in_step, leap_from }
 
 const demonstration_level = 2
@@ -20,6 +20,8 @@ pub type Game {
   courses_played: Size = 0,
   courses_rehearsed: Size = 0,
   best_earlier_run: Size = 0,
+  // This is kept from one rehearsal to the next.
+  rehearsal_speed: Speed = :full,
   pub readonly performance: Performance,
 }
 
@@ -100,6 +102,7 @@ pub fn Game.allows(self, request: Request) -> Bool {
   match request {
     :fresh_course(_) => has_lost_run or not @is_run()
     :lost_course => has_lost_run
+    :change_speed(step) => @is_rehearsal() and speed_after(@rehearsal_speed, step) is not none
     :leave => @is_rehearsal()
   }
 }
@@ -109,6 +112,7 @@ pub fn Game.obey(edit self, request: Request, now: Duration) {
   match request {
     :fresh_course(level) => @rehearse_fresh_course(level, now)
     :lost_course => @try_again(now)
+    :change_speed(step) => @change_speed(step, now)
     :leave => @begin(demonstration(@seed, now))
   }
 }
@@ -120,6 +124,11 @@ fn Game.rehearse_fresh_course(edit self, level: Level, now: Duration) {
   @begin(@attempt(lay_out(edit rng, level), level, mark: 0, now: now))
 }
 
+fn Game.change_speed(edit self, step: Step, now: Duration) {
+  @rehearsal_speed = speed_after(@rehearsal_speed, step) else panic("the step wasn't allowed")
+  @try_again(now)
+}
+
 // Begins an attempt at the course that's on the stage.
 fn Game.try_again(edit self, now: Duration) {
   mark = next_mark(@performance.lion, @performance.mark())
@@ -127,5 +136,5 @@ fn Game.try_again(edit self, now: Duration) {
 }
 
 fn Game.attempt(self, take course: Course, level: Level, mark: Size, now: Duration) -> Performance {
-  Performance.new(:player, course, level, 0, now, Rehearsal { mark })
+  Performance.new(:player, course, level, 0, now, Rehearsal { mark, speed: @rehearsal_speed })
 }

@@ -36,6 +36,8 @@ pub fn request_for(key: Key) -> Request? {
   match key {
     :char(digit) if digit is '1'..='8' => :fresh_course(Int(digit) - Int('0'))
     :char('r' | 'R') => :lost_course
+    :char('-') => :change_speed(:slower)
+    :char('+' | '=') => :change_speed(:faster)
     :escape => :leave
     else => none
   }

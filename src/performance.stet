@@ -5,7 +5,7 @@ import ./course { Course, Level }
 import ./crowd { Crowd, is_on_beat }
 import ./dancer { Leap, has_flown, is_unhurried, ticks_per_beat }
 import ./lion { Half, Lion, Verdict }
-import ./rehearsal { Rehearsal }
+import ./rehearsal { Rehearsal, Speed }
 import ./teacher
 
 pub type Performer = player | teacher
@@ -61,7 +61,10 @@ fn mark_of(rehearsal: Rehearsal?) -> Size { rehearsal?.mark else 0 }
 
 pub fn Performance.mark(self) -> Size { mark_of(@rehearsal) }
 
-pub fn Performance.beats_per_minute(self) -> Int { 88 + 8 * @level }
+pub fn Performance.speed(self) -> Speed { @rehearsal?.speed else Speed.full }
+
+// Every tempo is a multiple of four, so no speed rounds it.
+pub fn Performance.beats_per_minute(self) -> Int { (88 + 8 * @level) * @speed().percent / 100 }
 
 pub fn Performance.advance_to(edit self, now: Duration) {
   claim has_waited(old self, self, now)

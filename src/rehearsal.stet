@@ -2,11 +2,30 @@
 import ./course { Course, Level }
 import ./lion { Lion }
 
+// A share of the level's tempo.
+pub table Speed  | percent: Int {
+  half           | 50
+  three_quarters | 75
+  full           | 100
+}
+
+pub type Step = slower | faster
+
+// Returns none for a step past either end.
+pub table speed_after(speed: Speed, step: Step) -> Speed? {
+  :full           | :slower => :three_quarters
+  :three_quarters | :slower => :half
+  :half           | :slower => none
+  :half           | :faster => :three_quarters
+  :three_quarters | :faster => :full
+  :full           | :faster => none
+}
+
 // `mark` is the slot where this attempt's tail began.
-pub data Rehearsal { mark: Size }
+pub data Rehearsal { mark: Size, speed: Speed }
 
 // What the player can ask for with the rehearsal keys.
-pub type Request = fresh_course(Level) | lost_course | leave
+pub type Request = fresh_course(Level) | lost_course | change_speed(Step) | leave
 
 // Returns the slot where the tail begins next, after a dance that it began on `mark`.
 pub fn next_mark(lion: Lion, mark: Size) -> Size {

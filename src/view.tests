@@ -68,7 +68,7 @@ test "both hands count when their keys arrive together, or within one frame" {
   expect player.slots() == (2, 1) and player.game.performance.lion.outcome is none
 }
 
-const keys_to_try: [Str] = [" ", "d", "f", "j", "k", "fj", "dj", "r", "1", "8", "\x1b"]
+const keys_to_try: [Str] = [" ", "d", "f", "j", "k", "fj", "dj", "r", "1", "8", "-", "+", "\x1b"]
 
 test "any keys can be pressed on a screen of any size" (
   columns: u8,
@@ -436,7 +436,7 @@ test "R rehearses the lost course, from two poles before the tail's place" {
   player.lose_run()
   lost = player.course()
   player.press(each("r", "R"))
-  player.expect_shown(["Rehearsal  Level 1", "Pole 4 of 16", "Applause 0"])
+  player.expect_shown(["Rehearsal  Level 1", "Speed 100%", "Pole 4 of 16", "Applause 0"])
   expect player.course() == lost and player.lit_keys() == "FJ" and player.counts() == []
 }
 
@@ -551,7 +551,7 @@ test "the rehearsal keys do nothing during a run, or between its courses" {
 }
 
 test "a rehearsal key does nothing where it has no job" {
-  (before, typed) = each(("", "r-+\x1b09"), (" j", "-+\x1b09"), ("2", "r09"), ("2j", "r09"))
+  (before, typed) = each(("", "r-+\x1b09"), (" j", "-+\x1b09"), ("2", "r+=09"), ("2--j", "r-09"))
   var player = Player()
   player.press(before, then: 1s)
   player.expect_ignored(typed)
@@ -560,7 +560,7 @@ test "a rehearsal key does nothing where it has no job" {
 // Returns the keys that the screen names, other than those that dance or quit.
 fn Player.named_keys(edit self) -> Text {
   screen = @frame().text()
-  ["Space", "1-8", "R", "Esc"].filter(key => screen.contains(" {key}: ")).join(" ")
+  ["Space", "1-8", "R", "-", "+", "Esc"].filter(key => screen.contains(" {key}: ")).join(" ")
 }
 
 test "the screen names the keys that work" {
@@ -568,8 +568,10 @@ test "the screen names the keys that work" {
     ("", "Space 1-8"),
     (" ", ""),
     (" j", "Space 1-8 R"),
-    ("4", "1-8 Esc"),
-    ("4j", "Space 1-8 Esc"),
+    ("4", "1-8 - Esc"),
+    ("4-", "1-8 - + Esc"),
+    ("4--", "1-8 + Esc"),
+    ("4j", "Space 1-8 - Esc"),
   )
 
   var player = Player()
@@ -582,4 +584,90 @@ test "only Space is named between the courses of a run" {
   player.press(" ")
   player.follow_lit_keys()
   expect player.named_keys() == "Space"
+}
+
+const slow_beat = 1250ms
+
+// Dances the run-up at half speed, and then taps K on beat 4, with F this long before it.
+fn Player.hurry_head(edit self, ahead: Duration) {
+  @press("", then: slow_beat)
+  @press("fj", then: slow_beat)
+  @press("fj", then: slow_beat)
+  @press("dj", then: slow_beat - ahead)
+  @press("f", then: ahead)
+  @press("k")
+}
+
+test "a slower drum has longer beats, but a pair is still 190 ms" {
+  var player = Player()
+  player.lose_run()
+  player.press("r---")
+  player.expect_shown(["Speed 50%"])
+  player.hurry_head(150ms)
+  expect player.told_too_soon() == []
+  player.press("", then: 2 * slow_beat - 25ms)
+  player.expect_shown(["Applause 75"])
+  player.press("", then: 25ms)
+  player.expect_shown(["Applause 145"])
+
+  player.press("+-")
+  player.expect_shown(["Speed 50%", "Pole 4 of 16", "Applause 0"])
+  player.hurry_head(250ms)
+  expect player.told_too_soon() == [Half.head]
+  player.press("", then: 2 * slow_beat)
+  player.expect_shown(["The tail ran into the head,", "Applause 75"])
+  player.press(" ")
+  player.expect_shown(["Speed 50%", "Pole 5 of 16"])
+}
+
+test "a change of speed after a fall or a win begins at the mark that it left" {
+  var player = Player()
+  player.lose_run()
+  player.press("r")
+  player.dance(run_up + [(5.0, "fk"), (7.0, "fj"), (9.0, "j")])
+  player.press("-")
+  player.expect_shown(["Speed 75%", "Pole 7 of 16"])
+  player.follow_lit_keys()
+  player.press(each("+", "="))
+  player.expect_shown(["Speed 100%", "Pole 1 of 16"])
+}
+
+// Listens to the drum for a minute, and returns how many beats it made.
+fn Player.tempo(edit self) -> Int {
+  before = @game.performance.tick
+  @press("", then: 1m)
+  (@game.performance.tick - before) / 100
+}
+
+test "the speed is kept for later rehearsals, and runs are at full tempo" {
+  var player = Player(), unrehearsed = Player()
+  player.press("8")
+  player.expect_shown(["Rehearsal  Level 8", "Pole 1 of 44"])
+  player.press("-")
+  expect player.tempo() == 114
+  player.press("3")
+  player.expect_shown(["Pole 1 of 24", "Speed 75%"])
+  expect player.tempo() == 84
+
+  player.press("\x1b ")
+  unrehearsed.press(" ")
+  player.expect_shown(["Level 1  Best 0", "Pole 1 of 16"])
+  expect player.course() == unrehearsed.course() and player.tempo() == 96
+  player.press("j", then: 1s)
+  player.press("r")
+  expect player.tempo() == 72
+}
+
+test "the next run is the same whether or not the player rehearses first" {
+  var player = Player(), unrehearsed = Player()
+  player.lose_run()
+  player.press("r")
+  player.follow_lit_keys()
+  for typed in [" j", " d", "5", "-", "\x1b"] { player.press(typed, then: 2s) }
+  player.press(" ")
+
+  unrehearsed.lose_run()
+  unrehearsed.press(" ")
+  player.expect_shown(["Level 1  Best 140", "Applause 0"])
+  expect player.course() == unrehearsed.course() and player.tempo() == 96
 }
