@@ -10,7 +10,7 @@ import ./lion { Half, Lion, Outcome, Strain, tearing_strain }
 import ./performance { Performance }
 import ./picture { Paint }
 import ./rehearsal { Request }
-import ./stage { night }
+import ./scenery { night }
 
 const meter_cells = 16
 

@@ -36,12 +36,13 @@ pub fn Picture.stamp(edit self, left: Int, top: Int, sprite: [Str], paint_of: fn
   }
 }
 
-// Fills the frame with the picture, at `zoom` times its size. `backdrop` has a paint for each row
-// of the frame. It's shown by blank cells, so a terminal with no color still shows the silhouettes.
-pub fn Picture.show(self, edit frame: Frame, zoom: Int, backdrop: fn(Int) -> Paint) {
+// Fills the frame with the picture, at `zoom` times its size. `backdrop` has a paint for each
+// column and row of the frame. It's shown by blank cells, so a terminal with no color still shows
+// the silhouettes.
+pub fn Picture.show(self, edit frame: Frame, zoom: Int, backdrop: fn(Int, Int) -> Paint) {
   for row in 0..frame.rows {
-    behind = backdrop(row)
     for column in 0..frame.columns {
+      behind = backdrop(column, row)
       upper = @at(column / zoom, 2 * row / zoom)
       lower = @at(column / zoom, (2 * row + 1) / zoom)
       (glyph, color, background) = match (upper, lower) {

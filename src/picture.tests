@@ -1,6 +1,6 @@
 fn shown(picture: Picture, zoom: Int) -> List<Text> {
   var frame = Frame.new((picture.width * zoom, picture.height * zoom / 2))
-  picture.show(edit frame, zoom, _ => 0)
+  picture.show(edit frame, zoom, (_, _) => 0)
   frame.text().lines().map(line => "{line}")
 }
 

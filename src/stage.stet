@@ -7,6 +7,7 @@ import ./dancer { Dancer, ticks_per_beat, units_per_slot }
 import ./finale
 import ./performance { Performance }
 import ./picture { Paint, Picture }
+import ./scenery
 import ./street
 
 const pixels_per_slot = 12
@@ -22,8 +23,6 @@ const headroom = 28
 
 // The lion's mouth is this far in front of the head dancer's feet, and this far above them.
 const mouth_offset = 9
-
-pub const night: Paint = 233
 
 table paint_of(letter: u8) -> Paint? {
   'L'  => 118
@@ -94,7 +93,10 @@ pub fn draw(edit frame: Frame, performance: Performance) {
     paint_feast(edit picture, pose.head, performance.ticks_since_end)
   }
 
-  picture.show(edit frame, zoom, _ => night)
+  (rows, scroll) = (frame.rows.ceil_div(zoom), camera.x(0))
+  picture.show(edit frame, zoom, (column, row) => {
+    scenery.paint_at(performance.level, column / zoom, row / zoom, rows, scroll)
+  })
 }
 
 fn paint_poles(edit picture: Picture, camera: Camera, course: Course) {

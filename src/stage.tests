@@ -244,3 +244,26 @@ test "a terminal with twice the room shows the same scene, twice as large" {
     for x in 0..large.width { expect large.at(x, y) == small.at(x / 2, y / 2) }
   }
 }
+
+fn opening_frame(level: Level) -> Frame {
+  var frame = Frame.new((80, 21))
+  draw(edit frame, Performance.new(:player, course_of("-=-"), level, applause: 0, now: 0s))
+  frame
+}
+
+test "any two levels differ in a tenth of the stage or more, even on the same course" {
+  level = each(2..=8)
+  (one, other) = (pixels_of(opening_frame(level)), pixels_of(opening_frame(each(1..level))))
+  var differences = 0
+  for y in 0..42 {
+    for x in 0..80 {
+      if one.at(x, y) != other.at(x, y) { differences += 1 }
+    }
+  }
+
+  expect differences >= 80 * 42 / 10
+}
+
+test "with no color, the scenery doesn't clutter the silhouettes" {
+  expect opening_frame(each(2..=8)).text() == opening_frame(1).text()
+}
