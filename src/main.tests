@@ -61,6 +61,22 @@ test "a stray Esc doesn't swallow the next tap" {
   expect main() == 0 and last_screen().contains("66%")
 }
 
+test "Esc by itself leaves a rehearsal" {
+  run_as_written()
+  Stdin.after(1s, "8-")
+  Stdin.after(2s, "\x1b")
+  Stdin.after(3s, "q")
+  expect main() == 0 and last_screen().contains("Demonstration")
+}
+
+test "an arrow key, which begins with Esc, doesn't leave a rehearsal" {
+  run_as_written()
+  Stdin.after(1s, "8-")
+  Stdin.after(2s, "\x1b[A")
+  Stdin.after(3s, "q")
+  expect main() == 0 and last_screen().contains("Speed 75%")
+}
+
 test "Ctrl-C isn't a success" {
   run_as_written()
   Stdin.after(1s, "\x03")

@@ -2,6 +2,8 @@
 import ./course { Height }
 import ./helpers { pixels_of }
 import ./lion { Half }
+import ./picture { Paint }
+import ./teacher { leap_from }
 
 type Player { game: Game, session: ui.Session }
 
@@ -344,7 +346,7 @@ test "too soon is shown after the first level, but not for the lettuce or betwee
 
 // Expects each of these somewhere on the screen, as whole words.
 fn Player.expect_shown(edit self, phrases: [Str]) {
-  screen = @frame().text().replace("\n", " ")
+  screen = @frame().text().replace("\n", " ") + " "
   for phrase in phrases { expect screen.contains(" {phrase} ") }
 }
 
@@ -670,4 +672,76 @@ test "the next run is the same whether or not the player rehearses first" {
   unrehearsed.press(" ")
   player.expect_shown(["Level 1  Best 140", "Applause 0"])
   expect player.course() == unrehearsed.course() and player.tempo() == 96
+}
+
+// The paints of the lion, the poles' tops, the drum's skin and the sparks.
+const dance_paints: [Paint] = [220, 214, 208, 202, 196, 172, 160, 231, 29, 153, 180, 227]
+
+fn Player.expect_nothing_hidden(edit self) {
+  var frame = tui.Frame.new((80, 21))
+  stage.draw(edit frame, @game.performance)
+  (screen, scene) = (pixels_of(@frame()), pixels_of(frame))
+  for y in 0..scene.height {
+    for x in 0..scene.width {
+      if scene.at(x, y) is some(paint) and dance_paints.has(paint) {
+        expect screen.at(x, y + 4) == paint
+      }
+    }
+  }
+
+  performance = @game.performance
+  @expect_shown(["Level {performance.level}", "Applause {performance.crowd.applause}"])
+  @expect_shown(["HEAD  D  long  F  short", "J  short  K  long TAIL   Q quit"])
+  if performance.lion.outcome != :won { @expect_shown(["Strain", "{performance.lion.strain()}%"]) }
+}
+
+test "at 80 by 24, no text hides the dance, from the first leap to the end of a fall" {
+  var player = Player()
+  player.press(each(" ", "3-", "8"))
+  for _ in 0..each(0, 3, 7) { player.press(player.lit_keys(), then: 2 * beat) }
+  player.press(each("d", "k"))
+  for _ in 0..8 {
+    player.expect_nothing_hidden()
+    player.press("", then: 400ms)
+  }
+}
+
+test "the longest course can be rehearsed to the lettuce at any speed, with nothing hidden" {
+  var player = Player()
+  player.press(each("8", "8-", "8--"))
+  for _ in 1..=43 {
+    player.expect_nothing_hidden()
+    player.press(player.lit_keys(), then: 2m / player.game.performance.beats_per_minute() + 5ms)
+  }
+
+  // This is after the head has sprung back, and before the confetti.
+  player.press("", then: 800ms)
+  player.expect_nothing_hidden()
+  player.expect_shown(["The lion has the lettuce!", "Pole 44 of 44"])
+  counts = player.counts()
+  expect counts[..3].sum() == 43 and counts[3..].sum() == 43
+}
+
+test "a Best of five digits still fits on the title screen" {
+  var player = Player(), now = 0s
+  for _ in 0..8 {
+    player.game.go_on(now)
+    for _ in 0..44 {
+      lion = player.game.performance.lion
+      for half in Half.all {
+        player.game.tap(half, leap_from(lion.course, lion.dancer(half).slot), now)
+      }
+
+      now += 2m / player.game.performance.beats_per_minute()
+      player.game.advance_to(now + 5ms)
+    }
+  }
+
+  best = player.game.best()
+  player.game.go_on(now)
+  player.game.tap(:tail, :short, now)
+  player.game.advance_to(now + 1s)
+  player.press("1\x1b")
+  expect best >= 10_000
+  player.expect_shown(["Demonstration", "Strain", "Best {best}"])
 }

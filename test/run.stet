@@ -42,6 +42,12 @@ fn main() {
   terminal.add("d".bytes)
   wait_for(terminal, edit screen, "The cloth tore!")
   wait_for(terminal, edit screen, "100%")
+  terminal.add("r".bytes)
+  wait_for(terminal, edit screen, "Rehearsal  Level 1")
+  terminal.add("8-".bytes)
+  wait_for(terminal, edit screen, "Pole 1 of 44   Speed 75%")
+  terminal.add("\x1b".bytes)
+  wait_for(terminal, edit screen, "Demonstration")
   terminal.add("q".bytes)
 
   // Read to the end, since it can't end while the terminal's buffer is full.
