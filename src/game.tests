@@ -1,4 +1,6 @@
 import ./course { Height }
+import ./keys { request_for }
+import ./lion { Outcome }
 import ./teacher { leap_from }
 
 fn started() -> Game {
@@ -147,5 +149,91 @@ test "each rehearsal has a fresh course, which follows the seed and isn't one of
     expect not courses.has(game.performance.lion.course.slots)
     game.tap(:tail, :short, 2s * run)
     game.advance_to(2s * run + 1s)
+  }
+}
+
+// The rest is a plain model of README.md's rules for rehearsals. It counts in poles and not in
+// slots.
+
+type Screen = title | run | rehearsal
+
+type Model { screen: Screen = :title, level: Int = 1, mark: Int = 1, percent: Int = 100 }
+
+// `key` is Space or a rehearsal key, with x for Esc. Returns true if it begins a dance.
+fn Model.press(edit self, key: Char, outcome: Outcome?, place: Int) -> Bool {
+  is_won = outcome == :won
+  is_lost = outcome is not none and not is_won
+  next_mark = if is_won { 1 } else if is_lost { max(@mark, place - 2) } else { @mark }
+  match (@screen, key) {
+    (:title, ' ') => (@screen, @level, @mark) = (:run, 1, 1)
+    (:run, ' ') if outcome is not none => @level = if is_won { min(@level + 1, 8) } else { 1 }
+    (:run, 'r') if is_lost => (@screen, @mark) = (:rehearsal, next_mark)
+    (_, '1'..='8') if @screen is not :run or is_lost =>
+      (@screen, @level, @mark) = (:rehearsal, Int(key) - Int('0'), 1)
+    (:rehearsal, ' ') if outcome is not none => @mark = next_mark
+    (:rehearsal, '-') if @percent > 50 => (@percent, @mark) = (@percent - 25, next_mark)
+    (:rehearsal, '+') if @percent < 100 => (@percent, @mark) = (@percent + 25, next_mark)
+    (:rehearsal, 'x') => @screen = :title
+    else => return false
+  }
+
+  true
+}
+
+fn Game.press(edit self, key: Char, now: Duration) {
+  if key == ' ' { return @go_on(now) }
+  request = request_for(if key == 'x' { :escape } else { :char(key) }) else panic("it has no job")
+  @obey(request, now)
+}
+
+// Makes so many good moves, and then perhaps lets the tail go alone. Each takes 15 seconds.
+fn Game.dance(edit self, edit now: Duration, moves: Int, slips: Bool) {
+  for _ in 0..moves {
+    if @performance.lion.outcome is not none { return }
+    for half in Half.all { @tap(half, @next_leap(half), now) }
+    now += 15s
+    @advance_to(now)
+  }
+
+  if slips { @tap(:tail, :long, now) }
+  now += 15s
+  @advance_to(now)
+}
+
+test "any keys lead where the rules say, and the runs go as they would with no rehearsals" (
+  seed: Int,
+) {
+  var game = Game.new(seed), unrehearsed = Game.new(seed)
+  var model = Model {}, rng = random.new(seed), now = 0s
+  keys = "    rrr138--++xx".char_list()
+  for _ in 0..40 {
+    (key, last) = (keys[rng.below(keys.size)], game.performance)
+    place = last.lion.course.slots[..last.lion.place + 1].count(slot => slot is not none)
+    begins = model.press(key, last.lion.outcome, place)
+    now += 1s
+    game.press(key, now)
+    expect (game.performance.start == now) == begins
+    expect game.is_run() == (model.screen is :run)
+    expect game.is_rehearsal() == (model.screen is :rehearsal)
+    expect game.best() == unrehearsed.best()
+    if model.screen is :title { continue }
+
+    lion = game.performance.lion
+    percent = if model.screen is :run { 100 } else { model.percent }
+    expect game.performance.beats_per_minute() * 100 == (88 + 8 * model.level) * percent
+    if begins { expect lion.course.pole_number(lion.tail.slot) == model.mark }
+    if model.screen is :rehearsal and not key.is_digit() {
+      expect lion.course.slots == last.lion.course.slots
+    }
+
+    (moves, slips) = ([0, 3, 7, 44][rng.below(4)], rng.below(3) > 0)
+    if model.screen is :run {
+      var same_now = now
+      if begins { unrehearsed.go_on(now) }
+      expect unrehearsed.performance.lion.course.slots == lion.course.slots
+      unrehearsed.dance(edit same_now, moves, slips)
+    }
+
+    game.dance(edit now, moves, slips)
   }
 }

@@ -92,7 +92,8 @@ test "a tap pairs with the one before it, even if the one after it is nearer" {
   expect (performance.lion.head.slot, performance.lion.tail.slot) == (3, 2)
 }
 
-// The rest is a plain model of README.md's rules for taps. It shares no code with the dance.
+// The rest is a plain model of README.md's rules for taps, counts and places. It shares
+// no code with the dance.
 
 // The last leap that a dancer has been given, and the ticks on which it starts and ends.
 data Plan { from: Int, to: Int, takes_off: Int = 0, lands: Int = 0 }
@@ -103,7 +104,9 @@ data ModelTap { half: Half, slots: Int, ms: Int, verdict: ModelVerdict, is_paire
 
 type Model {
   lettuce: Int,
-  plans: [Plan; 2] = [Plan { from: 1, to: 1 }, Plan { from: 0, to: 0 }],
+  plans: [Plan; 2],
+  // Every leap so far, in the order that they were given.
+  leaps: List<(Half, Plan)> = [],
   taps: List<ModelTap> = [],
   // Each hand is told "too soon" until this tick.
   told_until: [Int; 2] = [0, 0],
@@ -122,6 +125,8 @@ fn Model.add_leap(edit self, tap: ModelTap, tick: Int) {
     takes_off: max(tick, last.lands),
     lands: tick + 100 * tap.slots,
   }
+
+  @leaps.push((tap.half, @plans[Int(tap.half)]))
 }
 
 fn Model.tap(edit self, half: Half, leap: Leap, ms: Int, tick: Int) {
@@ -149,7 +154,25 @@ fn Model.tap(edit self, half: Half, leap: Leap, ms: Int, tick: Int) {
   @taps.push(tap)
 }
 
+// Every landing so far is safe, except for those at the moment of a tear or a fall.
+fn Model.expect_same_landings(self, performance: Performance) {
+  end = performance.tick - performance.ticks_since_end
+  last_safe = if performance.lion.outcome is none | some(:won) { end } else { end - 1 }
+  for half in Half.all {
+    landed = @leaps.filter(((who, plan)) => who == half and plan.lands <= last_safe)
+    offsets = landed.map(((_, plan)) => plan.lands % 100)
+    tally = performance.crowd.tally(half)
+    expect tally.late == offsets.count(offset => offset is 19..=49)
+    expect tally.early == offsets.count(offset => offset is 50..=81)
+    expect tally.early + tally.on_beat + tally.late == landed.size
+    if half is :tail {
+      expect performance.lion.place == (landed.last()?.1.to else performance.mark())
+    }
+  }
+}
+
 fn Model.expect_same(self, performance: Performance) {
+  @expect_same_landings(performance)
   if performance.lion.outcome is not none { return }
   tick = performance.tick
   for half in Half.all {
@@ -168,14 +191,21 @@ fn Model.expect_same(self, performance: Performance) {
 test "the taps that should count each make one leap, and no other tap does" (
   seed: Int,
   level: Level,
+  speed: Speed?,
 ) {
   var rng = random.new(seed)
 
   // Random taps soon end a dance, so this takes many.
   for _ in 0..40 {
     course = course_of(["", "-", "=-", "------------"][rng.below(4)])
-    var model = Model { lettuce: course.lettuce() }, ms = 0, half = Half.all[rng.below(2)]
-    var performance = Performance.new(:player, course, level, applause: 0, now: 0s)
+
+    // With a speed it's a rehearsal, which may begin on the second pole.
+    mark = if speed is none or course.last_pole() == 1 { 0 } else { rng.below(2) }
+    head = if course.has_pole(mark + 1) { mark + 1 } else { mark + 2 }
+    plans = [Plan { from: head, to: head }, Plan { from: mark, to: mark }]
+    var model = Model { lettuce: course.lettuce(), plans }, ms = 0, half = Half.all[rng.below(2)]
+    rehearsal = speed.map(chosen => Rehearsal { mark, speed: chosen })
+    var performance = Performance.new(:player, course, level, 0, 0s, rehearsal)
     for _ in 0..12 {
       if performance.lion.outcome is not none { break }
       leap = Leap.all[rng.below(2)]
