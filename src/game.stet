@@ -4,12 +4,12 @@
 part promises
 
 import random
-import ./course { Course, Level, lay_out, top_level }
+import ./course { Level, lay_out, top_level }
 import ./dancer { Leap, ticks_per_beat }
 import ./lion { Half, Lion }
 import ./performance { Performance, has_tapped, has_waited, is_later }
 import ./rehearsal { Rehearsal, Request, Speed, Step, next_mark, speed_after }
-import ./teacher { is_in_step, leap_from }
+import ./teacher { is_poised, leap_from }
 
 const demonstration_level = 2
 const demonstration_encore_ticks = 8 * ticks_per_beat
@@ -24,6 +24,9 @@ pub type Game {
   rehearsal_speed: Speed = :full,
   pub readonly performance: Performance,
 }
+  claim if @performance.rehearsal is some(rehearsal) {
+    @performance.performer is :player and rehearsal.speed == @rehearsal_speed
+  }
 
 pub fn Game.new(seed: Int) -> Game { Game { seed, performance: demonstration(seed, 0s) } }
 
@@ -66,6 +69,12 @@ pub fn Game.go_on(edit self, now: Duration) {
   spec last = old @performance
   claim if last.performer is :player and last.lion.outcome is none { identical(self, old self) }
 
+  claim if last.performer is :teacher or last.lion.outcome is not none {
+    @performance.has_just_begun() and @performance.start == now
+  }
+
+  claim @is_rehearsal() == (old self).is_rehearsal()
+
   // Only a win of the player's own carries a run on.
   claim if last.performer is :teacher or (last.rehearsal is none and last.lion.has_lost()) {
     @performance.level == 1 and @performance.crowd.applause == 0
@@ -78,7 +87,7 @@ pub fn Game.go_on(edit self, now: Duration) {
 
   if @is_demonstration() { return @start_course(level: 1, applause: 0, now: now) }
   outcome = @performance.lion.outcome else return
-  if @is_rehearsal() { return @try_again(now) }
+  if @is_rehearsal() { return @try_again(@rehearsal_speed, now) }
   match outcome {
     :won => @start_course(min(@performance.level + 1, top_level), @performance.crowd.applause, now)
     :torn | :tripped | :missed_pole(_) => @start_course(level: 1, applause: 0, now: now)
@@ -92,7 +101,10 @@ fn Game.start_course(edit self, level: Level, applause: Size, now: Duration) {
 }
 
 fn Game.begin(edit self, take performance: Performance) {
+  proved require if performance.rehearsal is not none { performance.performer is :player }
+
   @best_earlier_run = @best()
+  if performance.rehearsal is some(rehearsal) { @rehearsal_speed = rehearsal.speed }
   @performance = performance
 }
 
@@ -108,10 +120,15 @@ pub fn Game.allows(self, request: Request) -> Bool {
 }
 
 pub fn Game.obey(edit self, request: Request, now: Duration) {
+  claim if not (old self).allows(request) { identical(self, old self) }
+  claim if (old self).allows(request) and request != :leave {
+    @is_rehearsal() and @performance.has_just_begun() and @performance.start == now
+  }
+
   if not @allows(request) { return }
   match request {
     :fresh_course(level) => @rehearse_fresh_course(level, now)
-    :lost_course => @try_again(now)
+    :lost_course => @try_again(@rehearsal_speed, now)
     :change_speed(step) => @change_speed(step, now)
     :leave => @begin(demonstration(@seed, now))
   }
@@ -121,20 +138,18 @@ fn Game.rehearse_fresh_course(edit self, level: Level, now: Duration) {
   // Runs count their streams up from 0, so a rehearsal neither uses one up nor gives one away.
   @courses_rehearsed += 1
   var rng = random.stream(@seed, -@courses_rehearsed)
-  @begin(@attempt(lay_out(edit rng, level), level, mark: 0, now: now))
+  rehearsal = Rehearsal { mark: 0, speed: @rehearsal_speed }
+  @begin(Performance.new(:player, lay_out(edit rng, level), level, 0, now, rehearsal))
 }
 
 fn Game.change_speed(edit self, step: Step, now: Duration) {
-  @rehearsal_speed = speed_after(@rehearsal_speed, step) else panic("the step wasn't allowed")
-  @try_again(now)
+  speed = speed_after(@rehearsal_speed, step) else panic("the step wasn't allowed")
+  @try_again(speed, now)
 }
 
 // Begins an attempt at the course that's on the stage.
-fn Game.try_again(edit self, now: Duration) {
-  mark = next_mark(@performance.lion, @performance.mark())
-  @begin(@attempt(@performance.lion.course, @performance.level, mark, now))
-}
-
-fn Game.attempt(self, take course: Course, level: Level, mark: Size, now: Duration) -> Performance {
-  Performance.new(:player, course, level, 0, now, Rehearsal { mark, speed: @rehearsal_speed })
+fn Game.try_again(edit self, speed: Speed, now: Duration) {
+  last = @performance
+  rehearsal = Rehearsal { mark: next_mark(last.lion, last.mark()), speed }
+  @begin(Performance.new(:player, last.lion.course, last.level, 0, now, rehearsal))
 }

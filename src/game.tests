@@ -1,4 +1,4 @@
-import ./course { Height }
+import ./course { Course, Height }
 import ./keys { request_for }
 import ./lion { Outcome }
 import ./teacher { leap_from }
@@ -70,6 +70,20 @@ fn first_course(seed: Int) -> Course {
 test "the seed chooses the player's courses" {
   expect first_course(1).slots == first_course(1).slots
   expect first_course(1).slots != first_course(2).slots
+}
+
+test "an attempt at the slowest drum is won with the hands as far apart as the proof allows" {
+  var game = Game.new(7)
+  game.obey(:fresh_course(each(1, 8)), 0s)
+  game.obey(:change_speed(:slower), 0s)
+  moves = List.filled_by(100, index => {
+    at = 2690ms * index
+    taps = Taps { first: Half.all[index % 2], first_at: at, frame_at: at, second_at: at + 190ms }
+    Move { taps, rests_until: at + 2690ms }
+  })
+
+  every_attempt_can_be_danced(edit game, :change_speed(:slower), 0s, moves)
+  expect game.performance.speed() == :half and game.performance.lion.outcome == :won
 }
 
 test "a new run has a new course" {

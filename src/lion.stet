@@ -153,7 +153,7 @@ pub fn Lion.tick(edit self) -> [Leap?; 2] {
 
   // This comes before the next take-off, so that nobody leaps from thin air.
   @outcome = judge(@course, @head, @tail)
-  if @has_lost() { return [none, none] }
+  if @outcome is not none and @outcome != :won { return [none, none] }
   if landings[1] is not none { @place = @tail.slot }
   if @outcome is none {
     @head.take_off()

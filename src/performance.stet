@@ -2,11 +2,11 @@
 // becomes ticks, so the dance doesn't depend on how often the screen is drawn. Taps are paired
 // here too, since a pair is measured in real time.
 import ./course { Course, Level }
-import ./crowd { Crowd, is_on_beat }
+import ./crowd { Crowd, Tally, is_on_beat }
 import ./dancer { Leap, has_flown, is_unhurried, ticks_per_beat }
 import ./lion { Half, Lion, Verdict }
 import ./rehearsal { Rehearsal, Speed }
-import ./teacher
+import ./teacher { is_poised }
 
 pub type Performer = player | teacher
 
@@ -32,6 +32,7 @@ pub type Performance {
   pub readonly ignored_ticks: [Size?; 2] = [none, none],
 }
   claim if @lion.outcome is none { @ticks_since_end == 0 }
+  claim @lion.course.can_begin_at(mark_of(@rehearsal))
   // A tap that was too soon can still be made to count.
   claim if @performer is :player and @lone_tap is some(tap) and tap.verdict is :too_soon {
     @lion.dancer(tap.half).early_tap is none and not @lion.is_bound_for_lettuce(tap.half)
@@ -52,6 +53,8 @@ pub fn Performance.new(
   now: Duration,
   rehearsal: Rehearsal? = none,
 ) -> Performance {
+  proved require course.can_begin_at(mark_of(rehearsal))
+
   lion = Lion.new(course, mark_of(rehearsal))
   Performance { performer, level, rehearsal, lion, crowd: Crowd.new(applause), start: now }
 }
@@ -124,6 +127,21 @@ pub fn Performance.says_too_soon(self, half: Half) -> Bool {
 // The tick that the drum has reached at this time.
 pub spec fn Performance.tick_at(self, now: Duration) -> Int {
   (now - @start).ms() * @beats_per_minute() * ticks_per_beat / 60_000
+}
+
+// The player's dance is on beat 0, with the tail on the mark and the head on the next pole. Nothing
+// is left over from an earlier one, but for a run's applause.
+pub spec fn Performance.has_just_begun(self) -> Bool {
+  @performer is :player
+    and @tick == 0
+    and @lion.outcome is none
+    and is_poised(@lion)
+    and @lion.tail.slot == @mark()
+    and @lion.place == @mark()
+    and @lone_tap is none
+    and @crowd.streak == 0
+    and @crowd.tallies == [Tally {}, Tally {}]
+    and if @rehearsal is not none { @crowd.applause == 0 }
 }
 
 // The drum goes on after the dance has ended, but this count stops.

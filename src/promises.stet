@@ -103,27 +103,69 @@ spec fn Game.stands_on(self, half: Half, slot: Int) -> Bool {
 }
 
 // Both hands tap within 190 ms, which is just under half a beat at the fastest tempo. Then they
-// wait for 1250 ms or more, which is a long leap at the slowest.
+// wait for 1250 ms or more, which is a long leap at the slowest tempo of a run.
 pub data Move { taps: Taps, rests_until: Duration }
   where taps.second_at - taps.first_at <= 190ms and rests_until - taps.second_at >= 1250ms
 
-// Whatever course the game starts next, any such moves win it, on the beat or off it.
+// The moves follow each other from `start` on.
+pub spec fn are_in_order(start: Duration, moves: [Move]) -> Bool {
+  start >= 0s
+    and (every move in moves { start <= move.taps.first_at })
+    and every i in 1..moves.size { moves[i - 1].rests_until <= moves[i].taps.first_at }
+}
+
+// A rehearsal's drum can be half as fast, so there the wait is twice as long.
+pub spec fn Move.suits_any_speed(self) -> Bool { @rests_until - @taps.second_at >= 2500ms }
+
+// The moves never lose the dance, and enough of them win it.
+pub spec fn is_crossed_by(lion: Lion, moves: [Move]) -> Bool {
+  lion.outcome is none | some(:won)
+    and if moves.size >= lion.course.slots.size { lion.outcome == :won }
+}
+
+// Whatever course or attempt Space starts next, any such moves win it, on the beat or off it.
 pub fn uneven_hands_can_cross(edit game: Game, start: Duration, moves: [Move]) {
   proved require game.is_demonstration() or game.performance.lion.outcome is not none
-  proved require start >= 0s and every move in moves { start <= move.taps.first_at }
-  proved require every i in 1..moves.size { moves[i - 1].rests_until <= moves[i].taps.first_at }
-  claim game.performance.lion.outcome is none | some(:won)
-  claim if moves.size >= game.performance.lion.course.slots.size {
-    game.performance.lion.outcome == :won
+  proved require are_in_order(start, moves)
+  proved require if game.is_rehearsal() {
+    every move in moves { move.suits_any_speed() }
   }
 
+  claim is_crossed_by(game.performance.lion, moves)
+
   game.go_on(start)
-  spec started = game.performance
+  make_moves(edit game, moves)
+}
+
+// They also win any attempt that a rehearsal key begins, whatever its mark, level and speed.
+pub fn every_attempt_can_be_danced(
+  edit game: Game,
+  request: Request,
+  start: Duration,
+  moves: [Move],
+) {
+  proved require game.allows(request) and request != :leave
+  proved require are_in_order(start, moves) and every move in moves { move.suits_any_speed() }
+  claim game.is_rehearsal() and is_crossed_by(game.performance.lion, moves)
+
+  game.obey(request, start)
+  make_moves(edit game, moves)
+}
+
+fn make_moves(edit game: Game, moves: [Move]) {
+  spec started = old game.performance
+  proved require started.has_just_begun() and are_in_order(started.start, moves)
+  proved require if game.is_rehearsal() {
+    every move in moves { move.suits_any_speed() }
+  }
+
+  claim is_later(started, game.performance) and is_crossed_by(game.performance.lion, moves)
+
   for made, move in moves {
     invariant is_later(started, game.performance)
     invariant is_poised(game.performance.lion) and game.performance.lion.tail.slot >= made
     invariant game.performance.tick
-      == started.tick_at(if made == 0 { start } else { moves[made - 1].rests_until })
+      == started.tick_at(if made == 0 { started.start } else { moves[made - 1].rests_until })
 
     make_move(edit game, move)
     if game.performance.lion.outcome == :won { return }
@@ -135,6 +177,7 @@ fn make_move(edit game: Game, move: Move) {
   proved require is_poised(game.performance.lion) and game.performance.lone_tap is none
   proved require 0s <= game.performance.start <= move.taps.first_at
   proved require game.performance.tick <= game.performance.tick_at(move.taps.first_at)
+  proved require if game.is_rehearsal() { move.suits_any_speed() }
   claim is_later(old game.performance, game.performance) and is_poised(game.performance.lion)
   claim game.performance.lion.tail.slot == old game.performance.lion.head.slot
   claim game.performance.tick == game.performance.tick_at(move.rests_until)
@@ -148,10 +191,14 @@ fn make_move(edit game: Game, move: Move) {
   // At every tempo, the taps are under half a beat apart, which is what the cloth has to spare.
   prove first <= begun.tick_at(taps.frame_at) <= second < first + ticks_per_beat / 2 by {
     cases begun.level
+    cases begun.speed()
   }
 
   // And the wait outlasts a long leap.
-  prove begun.tick_at(move.rests_until) >= second + Leap.long.ticks() by { cases begun.level }
+  prove begun.tick_at(move.rests_until) >= second + Leap.long.ticks() by {
+    cases begun.level
+    cases begun.speed()
+  }
 
   game.tap(taps.first, game.next_leap(taps.first), taps.first_at)
   game.advance_to(taps.frame_at)
@@ -163,9 +210,4 @@ fn make_move(edit game: Game, move: Move) {
 
 fn Game.next_leap(self, half: Half) -> Leap {
   leap_from(@performance.lion.course, @performance.lion.dancer(half).slot)
-}
-
-// The dancers stand on neighboring poles, or the head has the lettuce.
-spec fn is_poised(lion: Lion) -> Bool {
-  is_in_step(lion) and not lion.head.is_airborne() and not lion.tail.is_airborne()
 }

@@ -29,6 +29,9 @@ pub type Request = fresh_course(Level) | lost_course | change_speed(Step) | leav
 
 // Returns the slot where the tail begins next, after a dance that it began on `mark`.
 pub fn next_mark(lion: Lion, mark: Size) -> Size {
+  proved require lion.course.can_begin_at(mark)
+  claim lion.course.can_begin_at(result)
+
   match lion.outcome {
     none => mark
     some(:won) => 0

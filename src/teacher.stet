@@ -56,3 +56,8 @@ pub spec fn is_in_step(lion: Lion) -> Bool {
     and is_unhurried(lion.head)
     and is_unhurried(lion.tail)
 }
+
+// The dancers stand on neighboring poles, or the head has the lettuce.
+pub spec fn is_poised(lion: Lion) -> Bool {
+  is_in_step(lion) and not lion.head.is_airborne() and not lion.tail.is_airborne()
+}
