@@ -4,11 +4,11 @@
 part promises
 
 import random
-import ./course { Level, lay_out, top_level }
+import ./course { Course, Level, lay_out, top_level }
 import ./dancer { Leap, ticks_per_beat }
 import ./lion { Half, Lion }
 import ./performance { Performance, has_tapped, has_waited, is_later }
-import ./rehearsal { Rehearsal, Request, Speed, Step, next_mark, speed_after }
+import ./rehearsal { Rehearsal, Request, Speed, Step, follows_mark, next_mark, speed_after }
 import ./teacher { is_poised, leap_from }
 
 const demonstration_level = 2
@@ -26,6 +26,18 @@ pub type Game {
 }
   claim if @performance.rehearsal is some(rehearsal) {
     @performance.performer is :player and rehearsal.speed == @rehearsal_speed
+  }
+
+  // Rehearsing leaves alone all that later runs depend on, and a run that it has followed is over.
+  claim every pub method {
+    @seed == old @seed
+      and if not @is_run() {
+        @best() == (old self).best() and @courses_played == old @courses_played
+      } else if not (old self).is_run() {
+        @performance.level == 1
+          and @performance.crowd.applause == 0
+          and @best() == (old self).best()
+      }
   }
 
 pub fn Game.new(seed: Int) -> Game { Game { seed, performance: demonstration(seed, 0s) } }
@@ -74,6 +86,16 @@ pub fn Game.go_on(edit self, now: Duration) {
   }
 
   claim @is_rehearsal() == (old self).is_rehearsal()
+  claim if last.rehearsal is not none and last.lion.outcome is not none {
+    is_next_attempt(last, @performance) and @performance.speed() == last.speed()
+  }
+
+  // A run's course follows from the seed, its level and the number of runs' courses before it.
+  claim if @is_run() and (last.performer is :teacher or last.lion.outcome is not none) {
+    @courses_played == old @courses_played + 1
+      and @performance.lion.course.slots
+        == course_for(@seed, old @courses_played, @performance.level).slots
+  }
 
   // Only a win of the player's own carries a run on.
   claim if last.performer is :teacher or (last.rehearsal is none and last.lion.has_lost()) {
@@ -95,9 +117,16 @@ pub fn Game.go_on(edit self, now: Duration) {
 }
 
 fn Game.start_course(edit self, level: Level, applause: Size, now: Duration) {
-  var rng = random.stream(@seed, @courses_played)
+  course = course_for(@seed, @courses_played, level)
   @courses_played += 1
-  @begin(Performance.new(:player, lay_out(edit rng, level), level, applause, now))
+  @begin(Performance.new(:player, course, level, applause, now))
+}
+
+// Runs count their streams up from 0, and rehearsals down from -1. So a rehearsal neither uses up
+// a run's course nor gives one away.
+fn course_for(seed: Int, stream: Int, level: Level) -> Course {
+  var rng = random.stream(seed, stream)
+  lay_out(edit rng, level)
 }
 
 fn Game.begin(edit self, take performance: Performance) {
@@ -125,6 +154,15 @@ pub fn Game.obey(edit self, request: Request, now: Duration) {
     @is_rehearsal() and @performance.has_just_begun() and @performance.start == now
   }
 
+  // No request begins a run, or touches one until it's lost.
+  claim if @is_run() or ((old self).is_run() and not (old @performance).lion.has_lost()) {
+    identical(self, old self)
+  }
+
+  claim if (old self).allows(request) and request is :lost_course | :change_speed(_) {
+    is_next_attempt(old @performance, @performance)
+  }
+
   if not @allows(request) { return }
   match request {
     :fresh_course(level) => @rehearse_fresh_course(level, now)
@@ -135,11 +173,10 @@ pub fn Game.obey(edit self, request: Request, now: Duration) {
 }
 
 fn Game.rehearse_fresh_course(edit self, level: Level, now: Duration) {
-  // Runs count their streams up from 0, so a rehearsal neither uses one up nor gives one away.
   @courses_rehearsed += 1
-  var rng = random.stream(@seed, -@courses_rehearsed)
+  course = course_for(@seed, -@courses_rehearsed, level)
   rehearsal = Rehearsal { mark: 0, speed: @rehearsal_speed }
-  @begin(Performance.new(:player, lay_out(edit rng, level), level, 0, now, rehearsal))
+  @begin(Performance.new(:player, course, level, 0, now, rehearsal))
 }
 
 fn Game.change_speed(edit self, step: Step, now: Duration) {
@@ -152,4 +189,11 @@ fn Game.try_again(edit self, speed: Speed, now: Duration) {
   last = @performance
   rehearsal = Rehearsal { mark: next_mark(last.lion, last.mark()), speed }
   @begin(Performance.new(:player, last.lion.course, last.level, 0, now, rehearsal))
+}
+
+// This is the same course at the same level, from the mark that the last dance left.
+spec fn is_next_attempt(last: Performance, next: Performance) -> Bool {
+  identical(next.lion.course, last.lion.course)
+    and next.level == last.level
+    and follows_mark(last.lion, last.mark(), next.mark())
 }

@@ -1,4 +1,4 @@
-import ./course { Course, Height }
+import ./course { Height }
 import ./keys { request_for }
 import ./lion { Outcome }
 import ./teacher { leap_from }

@@ -67,7 +67,11 @@ pub fn Performance.mark(self) -> Size { mark_of(@rehearsal) }
 pub fn Performance.speed(self) -> Speed { @rehearsal?.speed else Speed.full }
 
 // Every tempo is a multiple of four, so no speed rounds it.
-pub fn Performance.beats_per_minute(self) -> Int { (88 + 8 * @level) * @speed().percent / 100 }
+pub fn Performance.beats_per_minute(self) -> Int {
+  claim if @rehearsal is none { result == 88 + 8 * @level }
+
+  (88 + 8 * @level) * @speed().percent / 100
+}
 
 pub fn Performance.advance_to(edit self, now: Duration) {
   claim has_waited(old self, self, now)

@@ -30,7 +30,7 @@ pub type Request = fresh_course(Level) | lost_course | change_speed(Step) | leav
 // Returns the slot where the tail begins next, after a dance that it began on `mark`.
 pub fn next_mark(lion: Lion, mark: Size) -> Size {
   proved require lion.course.can_begin_at(mark)
-  claim lion.course.can_begin_at(result)
+  claim lion.course.can_begin_at(result) and follows_mark(lion, mark, result)
 
   match lion.outcome {
     none => mark
@@ -42,6 +42,23 @@ pub fn next_mark(lion: Lion, mark: Size) -> Size {
 
 // There's nothing before the first pole, so that one stands in.
 fn pole_before(course: Course, slot: Size) -> Size {
+  proved require course.has_pole(slot)
+  claim course.has_pole(result)
+  claim course.pole_number(result) == max(course.pole_number(slot) - 1, 1)
+
   if slot == 0 { return 0 }
   if course.has_pole(slot - 1) { slot - 1 } else { slot - 2 }
+}
+
+// The rule for the mark, in the pole numbers that the player sees.
+pub spec fn follows_mark(lion: Lion, mark: Size, next: Size) -> Bool {
+  course = lion.course
+  course.pole_number(next)
+    == if lion.has_lost() {
+      max(course.pole_number(mark), course.pole_number(lion.place) - 2)
+    } else if lion.outcome == :won {
+      1
+    } else {
+      course.pole_number(mark)
+    }
 }
