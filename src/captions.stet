@@ -170,6 +170,11 @@ const instructions: [Str] = [
 // At 80 by 24, the stage's first 33 columns are clear of the lion, and its first 10 rows are clear
 // of the poles. Text in that corner hides neither.
 pub fn draw_corner(edit frame: Frame, game: Game) {
+  // The counts are drawn once the player's dance has ended, and are that dance's own.
+  spec has_ended = not game.is_demonstration() and game.performance.lion.outcome is not none
+  claim counts_table.calls.size == if has_ended { 1 } else { 0 }
+  claim before counts_table(crowd) { crowd.tallies == game.performance.crowd.tallies }
+
   if game.is_demonstration() {
     for row, line in instructions {
       frame.put(1, row + 1, " {line.pad_end(29)}", style_of(white, 52))

@@ -20,8 +20,14 @@ pub spec fn is_on_beat(tick: Int) -> Bool {
   percent <= 18 or percent >= 82
 }
 
+// A landing that's off the beat is late if the last beat is nearer than the next.
+pub spec fn timing_of(tick: Int) -> Timing {
+  if is_on_beat(tick) { :on_beat } else if tick % ticks_per_beat < 50 { :late } else { :early }
+}
+
 pub fn timing_at(tick: Size) -> Timing {
   claim (result is :on_beat) == is_on_beat(tick)
+  claim result == timing_of(tick)
 
   since_beat = tick % ticks_per_beat
   if min(since_beat, ticks_per_beat - since_beat) <= beat_window_ticks { return :on_beat }
@@ -36,6 +42,14 @@ table applause_for(leap: Leap) -> Int {
 
 // How many of one dancer's safe landings had each timing.
 pub data Tally { early: Size = 0, on_beat: Size = 0, late: Size = 0 }
+
+pub spec fn Tally.count(self, timing: Timing) -> Int {
+  match timing {
+    :early => @early
+    :on_beat => @on_beat
+    :late => @late
+  }
+}
 
 pub type Crowd {
   pub readonly applause: Size,
@@ -64,6 +78,9 @@ pub fn Crowd.watch(edit self, tick: Size, landings: [Leap?; 2]) {
 }
 
 fn Crowd.see_landing(edit self, tick: Size, half: Half, leap: Leap) {
+  // A landing is called "on the beat" just if it earns applause.
+  claim (@tally(half).on_beat > (old self).tally(half).on_beat) == (@applause > old @applause)
+
   @last_landing_tick = tick
   timing = timing_at(tick)
   edit tally = @tallies[Int(half)]

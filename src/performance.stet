@@ -2,7 +2,7 @@
 // becomes ticks, so the dance doesn't depend on how often the screen is drawn. Taps are paired
 // here too, since a pair is measured in real time.
 import ./course { Course, Level }
-import ./crowd { Crowd, Tally, is_on_beat }
+import ./crowd { Crowd, Tally, Timing, is_on_beat, timing_of }
 import ./dancer { Leap, has_flown, is_unhurried, ticks_per_beat }
 import ./lion { Half, Lion, Verdict }
 import ./rehearsal { Rehearsal, Speed }
@@ -38,10 +38,12 @@ pub type Performance {
     @lion.dancer(tap.half).early_tap is none and not @lion.is_bound_for_lettuce(tap.half)
   }
 
-  // Once the dance is over, its outcome and its applause are final.
+  // Once the dance is over, its outcome, its applause and its counts are final.
   claim every method {
     if old @lion.outcome is not none {
-      identical(@lion, old @lion) and @crowd.applause == old @crowd.applause
+      identical(@lion, old @lion)
+        and @crowd.applause == old @crowd.applause
+        and @crowd.tallies == old @crowd.tallies
     }
   }
 
@@ -178,6 +180,7 @@ pub spec fn has_tapped(
   is_later(before, after)
     and after.tick == max(before.tick, before.tick_at(now))
     and is_fairly_applauded(before, after)
+    and is_fairly_counted(before, after)
     and if is_dancing {
       after.lone_tap == if partner is none { some(tap) } else { none }
     }
@@ -261,14 +264,17 @@ spec fn has_danced_on(before: Performance, after: Performance) -> Bool {
   has_carried_on(before, after, :head)
     and has_carried_on(before, after, :tail)
     and is_fairly_applauded(before, after)
+    and is_fairly_counted(before, after)
+}
+
+// The ticks in which a landing would have been safe. That of a tear or a fall isn't one.
+spec fn safe_ticks_between(before: Performance, after: Performance) -> Int {
+  after.ticks_danced() - before.ticks_danced() - if after.lion.has_lost() { 1 } else { 0 }
 }
 
 // The applause has risen if a dancer has landed safely on the beat, and otherwise it's the same.
 spec fn is_fairly_applauded(before: Performance, after: Performance) -> Bool {
-  // The tick of a tear or a fall doesn't count.
-  safe_ticks = after.ticks_danced()
-    - before.ticks_danced()
-    - if after.lion.has_lost() { 1 } else { 0 }
+  safe_ticks = safe_ticks_between(before, after)
   if before.lands_on_beat(:head, safe_ticks) or before.lands_on_beat(:tail, safe_ticks) {
     after.crowd.applause > before.crowd.applause
   } else {
@@ -282,4 +288,27 @@ spec fn Performance.lands_on_beat(self, half: Half, ticks: Int) -> Bool {
   dancer = @lion.dancer(half)
   (0 < dancer.ticks_to_land <= ticks and is_on_beat(@tick + dancer.ticks_to_land))
     or (0 < dancer.ticks_to_stop() <= ticks and is_on_beat(@tick + dancer.ticks_to_stop()))
+}
+
+// Each safe landing has been added to one count, that of its dancer and its timing, and nothing
+// else has been.
+spec fn is_fairly_counted(before: Performance, after: Performance) -> Bool {
+  safe_ticks = safe_ticks_between(before, after)
+  every half: Half {
+    every timing: Timing {
+      after.crowd.tally(half).count(timing)
+        == before.crowd.tally(half).count(timing) + before.landings(half, timing, safe_ticks)
+    }
+  }
+}
+
+// How many of this dancer's landings to come have this timing, within so many ticks.
+spec fn Performance.landings(self, half: Half, timing: Timing, ticks: Int) -> Int {
+  dancer = @lion.dancer(half)
+  @landings_at(dancer.ticks_to_land, timing, ticks)
+    + if dancer.early_tap is none { 0 } else { @landings_at(dancer.ticks_to_stop(), timing, ticks) }
+}
+
+spec fn Performance.landings_at(self, ahead: Int, timing: Timing, ticks: Int) -> Int {
+  if 0 < ahead <= ticks and timing_of(@tick + ahead) == timing { 1 } else { 0 }
 }
