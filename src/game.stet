@@ -139,7 +139,8 @@ fn Game.begin(edit self, take performance: Performance) {
 
 // Says whether this request would do anything now.
 pub fn Game.allows(self, request: Request) -> Bool {
-  has_lost_run = @is_run() and @performance.lion.has_lost()
+  outcome = @performance.lion.outcome
+  has_lost_run = @is_run() and outcome is not none and outcome != :won
   match request {
     :fresh_course(_) => has_lost_run or not @is_run()
     :lost_course => has_lost_run

@@ -68,7 +68,7 @@ pub fn Lion.strain(self) -> Strain {
   strain_at(@span())
 }
 
-pub fn Lion.has_lost(self) -> Bool { @outcome is some(:torn | :tripped | :missed_pole(_)) }
+pub spec fn Lion.has_lost(self) -> Bool { @outcome is some(:torn | :tripped | :missed_pole(_)) }
 
 fn judge(course: Course, head: Dancer, tail: Dancer) -> Outcome? {
   span = head.position() - tail.position()

@@ -37,7 +37,9 @@ fn handle(edit game: Game, event: tui.Event) -> Bool {
   // Only Space, Enter or a rehearsal key moves on, so a tap that comes too late can't wipe out how
   // a dance ended.
   claim before Game.go_on(_, _) { event is :key(:char(' ') | :enter, :plain) }
-  claim before Game.obey(_, _, _) { move is none }
+  claim before Game.obey(_, obeyed, _) {
+    move is none and event is :key(asked, :plain) and keys.request_for(asked) == obeyed
+  }
 
   :key(key, :plain) = event else return false
   match key {
