@@ -40,7 +40,30 @@ Space or Enter starts, and Q quits. The lion faces left, so each half is on its 
 - **The lettuce is a long leap from the last pole.** Taking it leads to a longer, faster course. A
   tear or a fall ends the run.
 
-On the first level, the keys that you need light up as soon as you can press them.
+On the first level, the keys that you need light up as soon as you can press them. Each level has its
+own scenery.
+
+The top left of the stage shows the tail's *place*, as in "Pole 6 of 16". That's the last pole that it
+safely landed on or began on. When a dance ends, it also shows how many of each hand's landings were
+early, on the beat and late.
+
+## Rehearsals
+
+A rehearsal lets you try one course again and again, with the first level's lit keys and advice. It
+never changes your runs or your Best.
+
+| Key | Where it works | What it does |
+|-|-|-|
+| 1 to 8 | The title screen, a lost run or a rehearsal | Rehearses a fresh course at that level |
+| R | A lost run | Rehearses the course that you lost |
+| Space or Enter | The end of an attempt | Begins another at the same course |
+| - and + (or =) | A rehearsal | Steps the drum through 50%, 75% and 100%, and begins a new attempt |
+| Esc | A rehearsal | Leaves for the title screen |
+
+Each attempt begins with the tail on the *mark*, and the head on the next pole. On a fresh course, and
+after the lettuce, the mark is pole 1. A tear or a fall moves it to two poles before the tail's place,
+but never back, and R finds it in the same way. The speed is kept for later rehearsals, and runs are
+always at full tempo.
 
 ## What's proved
 
@@ -49,6 +72,18 @@ The proofs start at a key that the terminal library has decoded, and stop where 
 - **Every course can be crossed** to the lettuce, with no tear or fall. It takes no precision: leap
   each dancer to the next pole, with either hand first and the other within 190 ms, wait 1.25 seconds
   or more, and repeat. Crossing without those waits, up to a fifth of a beat off, is only tested.
+- **Every attempt can be danced from its mark** to the lettuce in the same way, at every level and
+  speed, with waits of 2.5 seconds or more.
+- **Rehearsing never changes your runs.** Best stays the same, and the next run begins at level 1 with
+  no applause. A run's course follows from the seed, its level and how many courses your runs have
+  had, and a rehearsal changes none of those. Runs are at full tempo, and the rehearsal keys do nothing
+  in a run until it's lost.
+- **Another attempt is at the same course and level,** from the mark that's given above, on beat 0 and
+  with no applause, streak or counts. The tail's place moves with its safe landings alone. Numbering
+  the poles, and which speed or level a key picks, are only tested.
+- **The counts have each safe landing once,** under its own hand and timing, and nothing else. A
+  landing is called "on the beat" just if it earns applause. They're final once the dance has ended,
+  and are then given to be drawn. The table that's made of them is only tested.
 - **A tap counts** if its dancer is standing or within half a beat of landing, has no tap waiting and
   isn't the head bound for the lettuce, however close the other hand's tap is. It adds one leap to its
   own dancer, and does nothing to the other but bring along a partner that was too soon. No other tap
@@ -59,8 +94,8 @@ The proofs start at a key that the terminal library has decoded, and stop where 
 - **A tap that's still called "too soon" hasn't moved its dancer.** Each tap that's ignored in a dance
   is called that, except for a head that's bound for the lettuce, and a partner that makes it count
   takes the words away. That they reach the screen, on the right side and for a beat, is only tested.
-- **The first level suggests a key only when its tap would count.** That it's the right key, and is
-  lit on the screen, is only tested.
+- **A key is suggested only when its tap would count.** That it's the right key, and is lit on the
+  screen, is only tested.
 - **Each press of D, F, J or K is one tap,** of the dancer and leap in the table above, timed as it's
   handled. That every key typed gets that far is only tested.
 - **One tap is a whole move.** With no more input, the dancer lands one or two beats later, unless
@@ -74,8 +109,9 @@ The proofs start at a key that the terminal library has decoded, and stop where 
 - **Nobody stands where there's no pole** while the dance goes on, except for a head that hangs from
   the lettuce. The tail trips at under half a gap, and at no other distance.
 - **A tear or a fall ends the run.** No tap or wait changes how a dance ended or its applause, and
-  the next course is at level 1 with none. A win keeps the applause and goes up a level, as far as
-  level 8. No key but Space or Enter moves on, and a dance can't be restarted midway.
+  the next run starts at level 1 with none. In a run, a win keeps the applause and goes up a level, as
+  far as level 8. No key but Space, Enter or a rehearsal key moves on, and a run's dance can't be
+  restarted midway.
 - **Your applause rises when a dancer lands safely on the beat,** and otherwise stays the same
   throughout a course. How much each landing earns is only tested.
 
@@ -88,9 +124,14 @@ overflow or a bad index that the compiler can't rule out is checked at run time.
   the poles are the course's, the dancers stand on them, the cloth reddens and parts with the strain,
   the lettuce hangs a long leap from the last pole, and a tap on the drum's pulse is applauded. A
   stage of twice that size shows the same scene. Other sizes are just tested not to crash.
-- **Whole dances of random taps,** whose leaps and "too soon" are compared with a plain model.
-- **The tempo, the levels and the coaching,** including that the lit keys win a first course at any
-  pace, and that the advice gives the tail a deadline that it can meet.
+- **The look.** At 80 by 24, no text hides the lion, the poles' tops, the drum or the sparks. Any two
+  levels' scenery differs, and has a contrast of 3 to 1 with the cloth, the sparks and the poles' tops
+  and lit sides. The screen names the keys that work.
+- **Whole dances of random taps,** whose leaps, counts, places and "too soon" are compared with a plain
+  model. So are random visits to runs and rehearsals, with their marks and speeds.
+- **The tempo, the levels and the coaching,** including that the lit keys win a first course or any
+  rehearsal at any pace, with the hands up to 60 ms apart, and that the advice gives the tail a
+  deadline that it can meet.
 - **The terminal:** reading keys, quitting, signals and putting the screen back.
 
 ## The files in src/
@@ -99,7 +140,8 @@ overflow or a bad index that the compiler can't rule out is checked at run time.
 |-|-|
 | course, dancer, lion | The poles, one dancer's leaps, and the tears, falls and wins of the pair |
 | teacher | The dancer who gives the demonstration, and the proof that a course can be crossed |
-| crowd, performance, game | Applause, real time and tempo, pairs of taps, and the levels of a run |
+| crowd, performance | Applause and counts, real time and tempo, and pairs of taps |
+| rehearsal, game | Marks and speeds, and what leads from one course or attempt to the next |
 | promises | Proofs about several taps and frames in a row, as a player makes them |
-| picture, costume, street, finale, stage | Pixels, and the scene that's painted with them |
+| picture, costume, street, scenery, finale, stage | Pixels, and the scene that's painted with them |
 | coach, captions, keys, view, main | The text, the keyboard and the terminal |
