@@ -30,6 +30,7 @@ test "q quits, and the terminal is put back" {
 }
 
 test "a whole course is danced to the lettuce, with the hands a little apart" {
+  set_time_limit(120s)
   run_as_written()
   Env.arguments = ["--seed", "7"]
   var same_game = Game.new(7)
