@@ -1,9 +1,10 @@
 # Notes
 
 ## Open questions
-- **Should the keys light later in a fast rehearsal?** They light as on level 1, up to half a beat
-  before a landing. At level 8 and 100%, a player who taps the moment they light, with the hands more
-  than 100 ms apart, can tear the cloth at a wide gap. With closer hands, no trial did.
+- **Should a win that lands off the beat bring the red envelope?** The ticket gives one to the landing
+  that wins, and all of its cases win on the beat. But an envelope is applause, and rules 7 and 12,
+  which the ticket doesn't name, give no applause off the beat. They're kept, so an early or late
+  winning landing still wins, but has no envelope. To pay it, both rules need an exception.
 
 ## Rules that must always hold
 1. Every course I'm given can be crossed, to the lettuce, without tearing the costume.
@@ -22,6 +23,9 @@
 11. Every attempt in a rehearsal can be danced from its mark to the lettuce, at every level and speed.
 12. The counts shown at the end have each safe landing exactly once, and those called "on the beat"
     are just the ones that earned applause.
+13. A course or an attempt pays one red envelope at most, and none if I lose it.
+14. The screen announces an envelope just when I've been given one, and the amount that it shows is
+    the amount that was added.
 
 ## Other rules
 - A tap in the last half beat of a leap is kept, and its leap still lands one or two beats after the
@@ -33,7 +37,7 @@
   up for the rest of their beat, and one that counts through its partner takes them down. A tap after
   the dance has ended doesn't bring them up.
 - The two hands' keys light together, once both would count. If one dancer has been left behind, just
-  that one's key is lit.
+  that one's key is lit. They light up to half a beat before a landing, at every level and speed.
 - At a wide gap, the tail may leave a moment before the head.
 - Height doesn't stretch the cloth. Strain comes from the distance along the course alone.
 - Capital letters work too, so Caps Lock does no harm.
@@ -42,6 +46,13 @@
   on the last pole.
 - A landing is on the beat within 18% of a beat either way. It earns 10 for a short leap and 25 for
   a long one, times a multiplier that rises after every 6 in a row, up to 5.
+- The landing that wins, if it's on the beat, also brings a red envelope of 100 applause times the
+  level, from any mark and at any speed. It needs no streak, isn't multiplied, and adds nothing to the
+  streak or the counts. In a run, it carries over and counts toward Best.
+- Only the later of the two last landings has to be on the beat for the envelope. If they come down
+  together, there's still just one.
+- The envelope's line stays until the player moves on. A win with no envelope says "Good fortune to
+  all!" in its place. The demonstration gets no envelope.
 - A landing earns nothing if the cloth tears or the other dancer falls at that very moment.
 - The drum swells on the beat, and shrinks as soon as a landing would be late.
 - A landing off the beat, or four beats with no landing, ends the streak. There's no time limit, and
