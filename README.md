@@ -50,7 +50,8 @@ early, on the beat and late.
 ## Rehearsals
 
 A rehearsal lets you try one course again and again, with the first level's lit keys and advice. It
-never changes your runs or your Best.
+never changes your runs or your Best. The keys light up to half a beat before a landing, so in a fast
+rehearsal, tapping the moment they light with your hands far apart can tear the cloth.
 
 | Key | Where it works | What it does |
 |-|-|-|
