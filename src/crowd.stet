@@ -58,6 +58,8 @@ pub type Crowd {
   pub readonly last_landing_tick: Size? = none,
   // The head's, and then the tail's.
   pub readonly tallies: [Tally; 2] = [Tally {}, Tally {}],
+  // How much of the applause came in this dance's red envelope, once that has been given.
+  pub readonly envelope: Size? = none,
 }
 
 pub fn Crowd.new(applause: Size) -> Crowd { Crowd { applause } }
@@ -75,6 +77,11 @@ pub fn Crowd.watch(edit self, tick: Size, landings: [Leap?; 2]) {
   if @last_landing_tick is some(last) and tick - last > patience_ticks { @streak = 0 }
   if landings[0] is some(leap) { @see_landing(tick, :head, leap) }
   if landings[1] is some(leap) { @see_landing(tick, :tail, leap) }
+}
+
+pub fn Crowd.give_envelope(edit self, amount: Size) {
+  @envelope = amount
+  @applause += amount
 }
 
 fn Crowd.see_landing(edit self, tick: Size, half: Half, leap: Leap) {

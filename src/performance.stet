@@ -2,7 +2,7 @@
 // becomes ticks, so the dance doesn't depend on how often the screen is drawn. Taps are paired
 // here too, since a pair is measured in real time.
 import ./course { Course, Level }
-import ./crowd { Crowd, Tally, Timing, is_on_beat, timing_of }
+import ./crowd { Crowd, Tally, Timing, is_on_beat, timing_at, timing_of }
 import ./dancer { Leap, has_flown, is_unhurried, ticks_per_beat }
 import ./lion { Half, Lion, Verdict }
 import ./rehearsal { Rehearsal, Speed }
@@ -12,6 +12,8 @@ pub type Performer = player | teacher
 
 // Two taps in a row from different hands are a pair if they're this close, at any tempo.
 const pair_window = 190ms
+
+const envelope_per_level = 100
 
 pub data Tap { half: Half, leap: Leap, at: Duration, verdict: Verdict }
 
@@ -94,6 +96,12 @@ fn Performance.step(edit self) {
   if @lion.outcome is not none { @ticks_since_end += 1 }
   @tick += 1
   @crowd.watch(@tick, @lion.tick())
+
+  // The envelope is applause, and only a landing on the beat earns that.
+  has_just_won = @lion.outcome == :won and @ticks_since_end == 0
+  if has_just_won and @performer is :player and timing_at(@tick) is :on_beat {
+    @crowd.give_envelope(envelope_per_level * @level)
+  }
 }
 
 pub fn Performance.tap(edit self, half: Half, leap: Leap, now: Duration) {

@@ -31,12 +31,43 @@ test "a safe landing isn't applauded if the other dancer falls at the same momen
   expect performance.lion.outcome == :missed_pole(:head) and performance.crowd.applause == 0
 }
 
-test "the leap that wins the lettuce is applauded" {
+test "the leap that wins the lettuce is applauded, and brings the level's envelope" {
   var performance = Performance.new(:player, course_of(""), level: 4, applause: 0, now: 0s)
   performance.tap(:head, :long, 0s)
   performance.tap(:tail, :short, 0s)
   performance.advance_to(5s)
-  expect performance.lion.outcome == :won and performance.crowd.applause == 10 + 25
+  expect performance.lion.outcome == :won and performance.crowd.applause == 10 + 25 + 400
+  expect performance.crowd.envelope == 400
+}
+
+test "it's the later landing that has to be on the beat for an envelope, and a tie pays once" {
+  // The head lands two beats after its tap, and the tail one.
+  (head_ms, tail_ms, landings, envelope) = each(
+    (0, 500, 35, 400),
+    (0, 590, 35, 400),
+    (0, 595, 25, 0),
+    (90, 250, 25, 400),
+    (95, 500, 10, 0),
+    (405, 500, 10, 0),
+    (405, 950, 10, 400),
+    (250, 750, 0, 0),
+  )
+
+  var performance = Performance.new(:player, course_of(""), level: 4, applause: 0, now: 0s)
+  performance.tap(:head, :long, 1ms * head_ms)
+  performance.tap(:tail, :short, 1ms * tail_ms)
+  performance.advance_to(5s)
+  expect performance.lion.outcome == :won and performance.crowd.applause == landings + envelope
+  expect (performance.crowd.envelope else 0) == envelope
+}
+
+test "the envelope adds nothing to the streak or the counts" {
+  var performance = Performance.new(:player, course_of(""), level: 4, applause: 0, now: 0s)
+  performance.tap(:head, :long, 0s)
+  performance.tap(:tail, :short, 0s)
+  performance.advance_to(1s)
+  expect performance.crowd.envelope == 400 and performance.crowd.streak == 2
+  expect performance.crowd.tallies == [Tally { on_beat: 1 }, Tally { on_beat: 1 }]
 }
 
 test "the frame rate makes no difference" (frames: List<u8>) {
@@ -55,6 +86,7 @@ test "the teacher lands every leap on the beat" {
   var performance = started(:teacher)
   performance.advance_to(14s)
   expect performance.lion.outcome == :won and performance.crowd.streak == 10
+  expect performance.crowd.envelope is none
 }
 
 test "a hurried pair counts when only one dancer is within half a beat of landing" {

@@ -480,7 +480,7 @@ test "the lettuce ends an attempt, and leads back to pole 1 of the same course" 
     ]
   )
 
-  player.expect_shown(["The lion has the lettuce!", "Applause 810", "Pole 16 of 16"])
+  player.expect_shown(["The lion has the lettuce!", "Applause 910", "Pole 16 of 16"])
   expect player.counts() == [0, 12, 0, 0, 12, 0]
   player.press(each(" ", "\r"))
   player.expect_shown(["Rehearsal  Level 1", "Pole 1 of 16", "Applause 0"])
