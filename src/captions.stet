@@ -102,7 +102,17 @@ fn message(game: Game) -> List<Run> {
     "new run"
   }
 
-  [run(news_of(outcome), if outcome is :won { gold } else { red }), run("  Space: {next}", white)]
+  news = if game.performance.crowd.envelope is some(amount) {
+    envelope_news(amount)
+  } else {
+    run(news_of(outcome), if outcome is :won { gold } else { red })
+  }
+
+  [news, run("  Space: {next}", white)]
+}
+
+fn envelope_news(amount: Size) -> Run {
+  run("The lion has the lettuce! Red envelope: +{amount}", gold)
 }
 
 table news_of(outcome: Outcome) -> Str {
