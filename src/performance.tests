@@ -124,7 +124,7 @@ test "a tap pairs with the one before it, even if the one after it is nearer" {
   expect (performance.lion.head.slot, performance.lion.tail.slot) == (3, 2)
 }
 
-// The rest is a plain model of README.md's rules for taps, counts and places. It shares
+// The rest is a plain model of README.md's rules for taps, counts, places and applause. It shares
 // no code with the dance.
 
 // The last leap that a dancer has been given, and the ticks on which it starts and ends.
@@ -201,6 +201,30 @@ fn Model.expect_same_landings(self, performance: Performance) {
       expect performance.lion.place == (landed.last()?.1.to else performance.mark())
     }
   }
+
+  @expect_same_applause(performance, last_safe)
+}
+
+// The applause is what each safe landing earned, and one envelope if the last won on the beat.
+fn Model.expect_same_applause(self, performance: Performance, last_safe: Int) {
+  landed = @leaps.filter(((_, plan)) => plan.lands <= last_safe)
+  var earned = 0, streak = 0, last = 0
+  for (_, plan) in landed.sorted_by(((who, plan)) => (plan.lands, Int(who))) {
+    if plan.lands - last > 400 { streak = 0 }
+    last = plan.lands
+    if plan.lands % 100 is 19..=81 {
+      streak = 0
+    } else {
+      earned += (if plan.to - plan.from == 1 { 10 } else { 25 }) * min(1 + streak / 6, 5)
+      streak += 1
+    }
+  }
+
+  is_paid = performance.lion.outcome == :won and last % 100 is not 19..=81
+  envelope = if is_paid { 100 * performance.level } else { 0 }
+  expect (performance.crowd.envelope is not none) == is_paid
+  expect (performance.crowd.envelope else 0) == envelope
+  expect performance.crowd.applause == earned + envelope
 }
 
 fn Model.expect_same(self, performance: Performance) {
