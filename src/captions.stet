@@ -86,7 +86,14 @@ fn filled_cells(strain: Strain) -> Size {
   strain * meter_cells / tearing_strain
 }
 
-pub fn draw_message(edit frame: Frame, game: Game) { put_line(edit frame, [], message(game), []) }
+pub fn draw_message(edit frame: Frame, game: Game) {
+  // An envelope is announced just if the player has been given one, and with its own amount.
+  spec envelope = game.performance.crowd.envelope
+  claim envelope_news.calls.size == if envelope is none { 0 } else { 1 }
+  claim before envelope_news(amount) { envelope == amount }
+
+  put_line(edit frame, [], message(game), [])
+}
 
 fn message(game: Game) -> List<Run> {
   if game.is_demonstration() {

@@ -70,7 +70,7 @@ pub fn Crowd.tally(self, half: Half) -> Tally { @tallies[Int(half)] }
 
 // Call this at every tick, with the leaps that landed in it.
 pub fn Crowd.watch(edit self, tick: Size, landings: [Leap?; 2]) {
-  claim @applause >= old @applause
+  claim @applause >= old @applause and @envelope == old @envelope
   claim (@applause > old @applause)
     == (timing_at(tick) is :on_beat and (landings[0] is not none or landings[1] is not none))
 
@@ -80,6 +80,13 @@ pub fn Crowd.watch(edit self, tick: Size, landings: [Leap?; 2]) {
 }
 
 pub fn Crowd.give_envelope(edit self, amount: Size) {
+  // There's never a second one.
+  proved require @envelope is none
+
+  // The amount that's kept is the amount that's added, and the streak and the counts are left
+  // alone.
+  claim identical(self, Crowd { ..old self, applause: old @applause + amount, envelope: amount })
+
   @envelope = amount
   @applause += amount
 }

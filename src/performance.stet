@@ -40,11 +40,15 @@ pub type Performance {
     @lion.dancer(tap.half).early_tap is none and not @lion.is_bound_for_lettuce(tap.half)
   }
 
-  // Once the dance is over, its outcome, its applause and its counts are final.
+  // The player has an envelope just if the dance was won on the beat. It goes by the level alone.
+  claim @crowd.envelope == if @is_won_on_beat() { some(100 * @level) } else { none }
+
+  // Once the dance is over, its outcome, its applause, its envelope and its counts are final.
   claim every method {
     if old @lion.outcome is not none {
       identical(@lion, old @lion)
         and @crowd.applause == old @crowd.applause
+        and @crowd.envelope == old @crowd.envelope
         and @crowd.tallies == old @crowd.tallies
     }
   }
@@ -160,6 +164,10 @@ pub spec fn Performance.has_just_begun(self) -> Bool {
 
 // The drum goes on after the dance has ended, but this count stops.
 pub spec fn Performance.ticks_danced(self) -> Int { @tick - @ticks_since_end }
+
+spec fn Performance.is_won_on_beat(self) -> Bool {
+  @performer is :player and @lion.outcome == :won and is_on_beat(@ticks_danced())
+}
 
 // Time has passed until `now`, and nothing else has happened.
 pub spec fn has_waited(before: Performance, after: Performance, now: Duration) -> Bool {
