@@ -46,13 +46,11 @@
   on the last pole.
 - A landing is on the beat within 18% of a beat either way. It earns 10 for a short leap and 25 for
   a long one, times a multiplier that rises after every 6 in a row, up to 5.
-- The landing that wins, if it's on the beat, also brings a red envelope of 100 applause times the
-  level, from any mark and at any speed. It needs no streak, isn't multiplied, and adds nothing to the
-  streak or the counts. In a run, it carries over and counts toward Best.
+- In a run, the red envelope carries over with the rest of the applause, and counts toward Best.
 - Only the later of the two last landings has to be on the beat for the envelope. If they come down
   together, there's still just one.
 - The envelope's line stays until the player moves on. A win with no envelope says "Good fortune to
-  all!" in its place. The demonstration gets no envelope.
+  all!" in its place.
 - A landing earns nothing if the cloth tears or the other dancer falls at that very moment.
 - The drum swells on the beat, and shrinks as soon as a landing would be late.
 - A landing off the beat, or four beats with no landing, ends the streak. There's no time limit, and

@@ -39,6 +39,9 @@ Space or Enter starts, and Q quits. The lion faces left, so each half is on its 
   except for a head that's bound for the lettuce.
 - **The lettuce is a long leap from the last pole.** Taking it leads to a longer, faster course. A
   tear or a fall ends the run.
+- **Win on the beat for the red envelope,** which adds 100 applause times the level, whatever your
+  streak. The landing that wins is the head's on the lettuce, or the tail's on the last pole if that
+  comes later. If it's early or late you still win, with no envelope.
 
 On the first level, the keys that you need light up as soon as you can press them. Each level has its
 own scenery.
@@ -115,6 +118,11 @@ The proofs start at a key that the terminal library has decoded, and stop where 
   restarted midway.
 - **Your applause rises when a dancer lands safely on the beat,** and otherwise stays the same
   throughout a course. How much each landing earns is only tested.
+- **A course or an attempt pays one red envelope if you win it on the beat,** and otherwise none. It
+  adds 100 applause times the level, from any mark and at any speed, and leaves the streak and the
+  counts alone. The demonstration gets none.
+- **An envelope's announcement is made just when you've been given one,** from the amount that was
+  added. Its words and digits, and that they reach the screen and fit, are only tested.
 
 Laying out a course and the teacher's crossing of it are also proved not to crash. Elsewhere, an
 overflow or a bad index that the compiler can't rule out is checked at run time.
@@ -128,8 +136,8 @@ overflow or a bad index that the compiler can't rule out is checked at run time.
 - **The look.** At 80 by 24, no text hides the lion, the poles' tops, the drum or the sparks. Any two
   levels' scenery differs, and has a contrast of 3 to 1 with the cloth, the sparks and the poles' tops
   and lit sides. The screen names the keys that work.
-- **Whole dances of random taps,** whose leaps, counts, places and "too soon" are compared with a plain
-  model. So are random visits to runs and rehearsals, with their marks and speeds.
+- **Whole dances of random taps,** whose leaps, counts, places, applause, envelopes and "too soon" are
+  compared with a plain model. So are random visits to runs and rehearsals, with their marks and speeds.
 - **The tempo, the levels and the coaching,** including that the lit keys win a first course or any
   rehearsal at any pace, with the hands up to 60 ms apart, and that the advice gives the tail a
   deadline that it can meet.
@@ -141,7 +149,7 @@ overflow or a bad index that the compiler can't rule out is checked at run time.
 |-|-|
 | course, dancer, lion | The poles, one dancer's leaps, and the tears, falls and wins of the pair |
 | teacher | The dancer who gives the demonstration, and the proof that a course can be crossed |
-| crowd, performance | Applause and counts, real time and tempo, and pairs of taps |
+| crowd, performance | Applause, envelopes and counts, real time and tempo, and pairs of taps |
 | rehearsal, game | Marks and speeds, and what leads from one course or attempt to the next |
 | promises | Proofs about several taps and frames in a row, as a player makes them |
 | picture, costume, street, scenery, finale, stage | Pixels, and the scene that's painted with them |
