@@ -71,58 +71,65 @@ always at full tempo.
 
 ## What's proved
 
-The proofs start at a key that the terminal library has decoded, and stop where drawing begins.
+All of the proofs share two gaps:
 
-- **Every course can be crossed** to the lettuce, with no tear or fall. It takes no precision: leap
-  each dancer to the next pole, with either hand first and the other within 190 ms, wait 1.25 seconds
-  or more, and repeat. Crossing without those waits, up to a fifth of a beat off, is only tested.
-- **Every attempt can be danced from its mark** to the lettuce in the same way, at every level and
+- **They begin when the game handles a key,** and their times are measured from then. That every key
+  gets that far is only tested. If your terminal falls behind, as on a slow connection, keys are
+  handled late, and two that you pressed together can be timed far enough apart to tear the cloth.
+- **They stop where drawing begins.** The words, digits, colors and lit keys that you see are only
+  tested.
+
+### Crossing
+- **Every course can be crossed,** and it takes no precision. Leap each dancer to the next pole, with
+  either hand first and the other within 190 ms, wait 1.25 seconds or more, and repeat. Crossing
+  without those waits is only tested.
+- **Every attempt in a rehearsal can be danced from its mark** in the same way, at every level and
   speed, with waits of 2.5 seconds or more.
-- **Rehearsing never changes your runs.** Best stays the same, and the next run begins at level 1 with
-  no applause. A run's course follows from the seed, its level and how many courses your runs have
-  had, and a rehearsal changes none of those. Runs are at full tempo, and the rehearsal keys do nothing
-  in a run until it's lost.
-- **Another attempt is at the same course and level,** from the mark that's given above, on beat 0 and
-  with no applause, streak or counts. The tail's place moves with its safe landings alone. Numbering
-  the poles, and which speed or level a key picks, are only tested.
-- **The counts have each safe landing once,** under its own hand and timing, and nothing else. A
-  landing is called "on the beat" just if it earns applause. They're final once the dance has ended,
-  and are then given to be drawn. The table that's made of them is only tested.
-- **A tap counts** if its dancer is standing or within half a beat of landing, has no tap waiting and
-  isn't the head bound for the lettuce, however close the other hand's tap is. It adds one leap to its
-  own dancer, and does nothing to the other but bring along a partner that was too soon. No other tap
-  moves a dancer.
-- **A pair is never split.** If one of its taps counts then so does the other, unless that dancer has
-  a tap waiting or is the head bound for the lettuce. With no more input each lands exactly one leap
-  further on, unless the dance ends first.
-- **A tap that's still called "too soon" hasn't moved its dancer.** Each tap that's ignored in a dance
-  is called that, except for a head that's bound for the lettuce, and a partner that makes it count
-  takes the words away. That they reach the screen, on the right side and for a beat, is only tested.
-- **A key is suggested only when its tap would count.** That it's the right key, and is lit on the
-  screen, is only tested.
-- **Each press of D, F, J or K is one tap,** of the dancer and leap in the table above, timed as it's
-  handled. That every key typed gets that far is only tested.
-- **One tap is a whole move.** With no more input, the dancer lands one or two beats later, unless
-  the dance ends first. For a tap that was too soon, those run from the landing that it waits for.
-- **The strain is 100% when the cloth has torn,** which is at two and a half gaps, and at no other
-  time. It rises evenly to that from 0% at one gap. Until a win, the meter and the cloth are both
-  given that strain to draw, and the meter's bar is full at 100% alone. The digits, colors and sag
-  that they make of it are only tested.
-- **The tail can't wait at a wide gap.** The head can't land a long leap with the cloth whole while
-  the tail is still on a pole behind it.
+
+### Taps
+- **Each press of D, F, J or K is one tap,** for the dancer and leap in the table of keys.
+- **A tap counts** if its dancer is standing or within half a beat of landing, unless that dancer has
+  a tap waiting or is the head bound for the lettuce. The other hand can't stop it from counting.
+- **A pair is never split.** If one of its taps counts then so does the other, with those same two
+  exceptions. No other tap moves a dancer.
+- **A tap that counts makes one whole leap.** With no more input, the dancer lands one or two beats
+  later, unless the dance ends first. A tap that was too soon starts those beats when its dancer lands.
+- **An ignored tap is called "too soon",** unless the head is bound for the lettuce. If a partner makes
+  it count, the words go, so a tap that's still called "too soon" hasn't moved its dancer.
+- **A key is lit only when its tap would count.** That it's the right key is only tested.
+
+### Tears and falls
+- **The strain is 100% when the cloth has torn, and at no other time.** It rises evenly from 0% at one
+  gap to the tear at two and a half. Until a win, the meter and the cloth are both drawn from that
+  strain, and the meter's bar is full only at 100%.
+- **The tail can't wait at a wide gap.** If it stays behind the pole that the head leapt from, the
+  head can't land a long leap with the cloth whole.
+- **The tail trips** when it's under half a gap from the head, and at no other distance.
 - **Nobody stands where there's no pole** while the dance goes on, except for a head that hangs from
-  the lettuce. The tail trips at under half a gap, and at no other distance.
-- **A tear or a fall ends the run.** No tap or wait changes how a dance ended or its applause, and
-  the next run starts at level 1 with none. In a run, a win keeps the applause and goes up a level, as
-  far as level 8. No key but Space, Enter or a rehearsal key moves on, and a run's dance can't be
-  restarted midway.
+  the lettuce.
+- **A tear or a fall ends the run,** and the next begins at level 1 with no applause. A win in a run
+  keeps the applause and goes up a level, as far as level 8.
+- **The end of a dance is final.** No tap or wait changes how it ended, its applause or its counts.
+  Only Space, Enter or a rehearsal key moves on, and a run's dance can't be restarted midway.
+
+### Applause
 - **Your applause rises when a dancer lands safely on the beat,** and otherwise stays the same
   throughout a course. How much each landing earns is only tested.
 - **A course or an attempt pays one red envelope if you win it on the beat,** and otherwise none. It
   adds 100 applause times the level, from any mark and at any speed, and leaves the streak and the
   counts alone. The demonstration gets none.
-- **An envelope's announcement is made just when you've been given one,** from the amount that was
-  added. Its words and digits, and that they reach the screen and fit, are only tested.
+- **An envelope is announced only when you've been given one, and always then,** with the amount that
+  was added.
+- **The counts have each safe landing once,** under its own hand and timing, and nothing else. Those
+  counted as "on the beat" are exactly the ones that earned applause.
+
+### Rehearsals
+- **Rehearsing never changes your runs.** Best stays the same, and so do the courses that your runs
+  get. The next run begins at level 1 and full tempo, with no applause. The rehearsal keys do nothing
+  in a run until it's lost.
+- **Another attempt is at the same course and level,** on beat 0 and with no applause, streak or
+  counts. Its mark moves after a tear, a fall or a win as described above. That a fresh course begins
+  on pole 1, how the poles are numbered, and which speed or level a key picks are only tested.
 
 Laying out a course and the teacher's crossing of it are also proved not to crash. Elsewhere, an
 overflow or a bad index that the compiler can't rule out is checked at run time.
