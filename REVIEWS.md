@@ -57,3 +57,50 @@ Neither is in the rules of the dance, where I found no fault.
   keys, a four-second stop during the winning leap, a hangup, and no terminal. Some taps were judged
   late at 640 by 180, and at 400 by 110 on a busy machine.
 - In a test that isn't committed: 126,000 attempts that follow the lit keys, at levels 1, 3 and 8.
+
+## 2027-01-06, at 52195fc
+A second look at the same code, where the review above didn't go. Its two bugs are still open. All of
+this was seen in the built program, with `--seed 7` at 80 by 24 unless it says otherwise.
+
+### Bug
+1. **The coach says "Now the tail" while the tail's tap is too soon, and obeying it tears the cloth.**
+   This is at a wide gap that comes one narrow gap after another, while the tail is still in the air
+   over the first. It isn't the two wide gaps in a row of bug 2 above.
+   - Input: 3 on the title screen, F+J on beats 1 to 4, D+J on 5, F+K on 7, F+J on 9 to 11, D+J on
+     12 and F+K on 14. The coach says "Wide gap! Leap long, and bring the tail within a beat." Tap D
+     on 15, as the head lands. It says "Now the tail, before the cloth tears!" Tap J on 15.42.
+   - Right answer: a player who does as the coach says gets across, or else the coach says to wait.
+     The J met both of its deadlines, and README.md's "within a beat, while the head is still in the
+     air". README.md also says that the advice gives the tail a deadline that it can meet.
+   - What it did: it showed "too soon" and "Now the tail" at once, and then "The cloth tore! The tail
+     was left behind." at "Pole 12 of 24", in all 3 tries. J on 15.2 or on 15.7 crosses, so an
+     earlier tap and a later one are both safe. No key was lit for the D or the J, so a player who
+     goes by the lit keys alone is spared.
+   - Slowing down makes it easier to hit. At 50% (3, and - twice), J on 15.28, 15.3 and 15.4 all
+     tore, and J on 15.1 and 15.7 crossed. The first of those is 300 ms after the words appear, which
+     is an ordinary time to react.
+   - The words are wrong the other way too. After D+J together on 15, it says "Now the tail" for a
+     whole beat, though the tail's tap has counted and the lion is safe.
+
+### For the owner to decide
+- **Two taps made together can be split with no spare tap at all.** Space, F+J on beats 1 to 4, F on
+  5, J on 5.8, D on 6 and J on 6.05. Each tap is one that the course needs, and the last two are 31 ms
+  apart. The D counts, the J is "too soon", and the cloth tears at 120 applause. With those two in the
+  other order, the lion crosses (3 of 3 tries each way). It follows from the pairing that you settled,
+  but README.md's example has a spare tap, and rule 2 in NOTES.md promises both taps "in either
+  order", with no exception for this.
+- **With `TERM=xterm`, the game falls back to 16 colors, and the poles vanish into the sky.** On the
+  title screen and levels 2, 5 and 7, their shafts are the very blue of the sky, with tops of a
+  lighter blue. The meter stays yellow until about 70% strain. README.md does ask for 256 colors, but
+  many terminals that have them go by that name, and nothing tells the player what's wrong.
+
+### Tried, with no fault found
+- Three whole runs of nine courses, up to level 8 and its repeat, with each leap chosen from the poles
+  on the screen and the hands taking turns to go first. They were at 80 by 24, 132 by 43 and 190 by
+  50, with seeds 7, -5 and 0. All 27 were won, with the applause, envelopes and Best that NOTES.md's
+  rules give, and memory stayed at 3 to 5 MB.
+- The pictures of a tear, a trip, a missed pole and a win, and a course inside tmux.
+- Ctrl-Z and `fg` twice in mid-dance, after which the drum keeps its time. Q, Ctrl-C, SIGINT, SIGTERM
+  and SIGQUIT each put the terminal back. Pipes at either end and bad options are refused clearly.
+- Stray keys just before a tap: Esc, an arrow, Tab, Ctrl-S, Ctrl-\ and bytes that aren't UTF-8. Alt-[
+  or Alt-Shift-O 10 ms before a tap does swallow it, as the start of another key's code.
