@@ -1,6 +1,8 @@
 // These tests run the real main on a fake terminal. Time is simulated, so waiting takes no time.
+import sim
 import sockets { FakeSignals }
 import system { FakeEnv, FakeLog, FakeStdin, FakeStdout }
+import tasks
 import unix { FakeTerminal }
 import extra/tui
 import ./keys { key_for }
@@ -94,4 +96,68 @@ test "the terminal is put back after SIGTERM" {
 test "it says so if there's no terminal" {
   Terminal.attached = false
   expect main() == 1 and Log.lines.any(line => line.contains("can't use the terminal"))
+}
+
+// A terminal that takes no output during its stall, and has a limited speed at other times.
+type SlowTerminal { stall: (MonotonicTime, MonotonicTime), bytes_per_second: Int? }
+
+SlowTerminal is Stdout {
+  forward write, flush
+
+  fn write_unbuffered(self, data: [u8], more_ms: Int) -> Stdout.write_unbuffered {
+    now = Clock.monotonic()
+    var delay = if @stall.0 <= now < @stall.1 { @stall.1 - now } else { 0s }
+    if @bytes_per_second is some(rate) { delay += 1s * data.size / rate }
+    if delay > 0s and tasks.sleep(delay) is not :woke { return :canceled }
+    Stdout.write_unbuffered(data, more_ms)
+  }
+}
+
+// Runs the game with seed 7 on such a terminal, and returns its exit code.
+fn run_slowly(stall: (Duration, Duration) = (0s, 0s), bytes_per_second: Int? = none) -> u8 {
+  run_as_written()
+  sim.set_max_delay(0ms)
+  Env.arguments = ["--seed", "7"]
+  Env.vars["TERM"] = "xterm-256color"
+  now = Clock.monotonic()
+  with Stdout = SlowTerminal { stall: (now + stall.0, now + stall.1), bytes_per_second } { main() }
+}
+
+const beat = 625ms
+
+// Presses Space on beat 0, and then types one of these words on each beat. An _ does nothing.
+fn dance(words: Str) {
+  Stdin.after(0s, " ")
+  for index, word in words.words().list() { Stdin.after(beat * (index + 1), word) }
+}
+
+fn expect_shown(phrases: [Str]) {
+  screen = last_screen()
+  for phrase in phrases { expect screen.contains(phrase) }
+}
+
+test "two taps that are made together during a stall cross a wide gap" {
+  dance("fj fj fj fj fj dj _ f")
+  Stdin.after(8 * beat + 60ms, "k")
+  Stdin.after(11 * beat, "q")
+  expect run_slowly(stall: (8 * beat - 150ms, 8 * beat + 460ms)) == 0
+  expect_shown(["Pole 8 of 16", "Applause 315 ", "Tap the lit keys"])
+}
+
+const first_course = "fj fj fj fj fj dj _ fk _ fj fj fj fj dj _ fk _ fj dj"
+
+test "a course is won on a terminal that takes 30 KB a second" {
+  set_time_limit(120s)
+  dance(first_course)
+  Stdin.after(23 * beat, "q")
+  expect run_slowly(bytes_per_second: 30_000) == 0
+  expect_shown(["Applause 1285 ", "+100"])
+}
+
+test "a course is won during a stall, and the win is shown within a second of its end" {
+  set_time_limit(120s)
+  dance(first_course)
+  Stdin.after(23 * beat + 1s, "q")
+  expect run_slowly(stall: (beat / 2, 23 * beat), bytes_per_second: each(none, some(30_000))) == 0
+  expect_shown(["Applause 1285 ", "+100"])
 }
