@@ -98,29 +98,39 @@ test "it says so if there's no terminal" {
   expect main() == 1 and Log.lines.any(line => line.contains("can't use the terminal"))
 }
 
-// A terminal that takes no output during its stall, and has a limited speed at other times.
-type SlowTerminal { stall: (MonotonicTime, MonotonicTime), bytes_per_second: Int? }
+// A terminal that takes no output during its stall, and has a limited speed until it recovers.
+// Its times are counted from `start`.
+type SlowTerminal {
+  start: MonotonicTime,
+  stall: (Duration, Duration),
+  bytes_per_second: Int?,
+  recovers_at: Duration,
+}
 
 SlowTerminal is Stdout {
   forward write, flush
 
   fn write_unbuffered(self, data: [u8], more_ms: Int) -> Stdout.write_unbuffered {
-    now = Clock.monotonic()
+    now = Clock.monotonic() - @start
     var delay = if @stall.0 <= now < @stall.1 { @stall.1 - now } else { 0s }
-    if @bytes_per_second is some(rate) { delay += 1s * data.size / rate }
+    if @bytes_per_second is some(rate) and now < @recovers_at { delay += 1s * data.size / rate }
     if delay > 0s and tasks.sleep(delay) is not :woke { return :canceled }
     Stdout.write_unbuffered(data, more_ms)
   }
 }
 
 // Runs the game with seed 7 on such a terminal, and returns its exit code.
-fn run_slowly(stall: (Duration, Duration) = (0s, 0s), bytes_per_second: Int? = none) -> u8 {
+fn run_slowly(
+  stall: (Duration, Duration) = (0s, 0s),
+  bytes_per_second: Int? = none,
+  recovers_at: Duration = forever,
+) -> u8 {
   run_as_written()
   sim.set_max_delay(0ms)
   Env.arguments = ["--seed", "7"]
   Env.vars["TERM"] = "xterm-256color"
-  now = Clock.monotonic()
-  with Stdout = SlowTerminal { stall: (now + stall.0, now + stall.1), bytes_per_second } { main() }
+  start = Clock.monotonic()
+  with Stdout = SlowTerminal { start, stall, bytes_per_second, recovers_at } { main() }
 }
 
 const beat = 625ms
@@ -160,4 +170,64 @@ test "a course is won during a stall, and the win is shown within a second of it
   Stdin.after(23 * beat + 1s, "q")
   expect run_slowly(stall: (beat / 2, 23 * beat), bytes_per_second: each(none, some(30_000))) == 0
   expect_shown(["Applause 1285 ", "+100"])
+}
+
+// What a player can do at any moment. A digit begins a new dance, and Ctrl-L asks for a redraw.
+table Act    | keys: Str {
+  both_hands | "fj"
+  head       | "f"
+  tail       | "j"
+  head_long  | "d"
+  rehearse   | "8"
+  redraw     | "\x0c"
+}
+
+test "the same keys at the same times end in the same screen, however slow the terminal" (
+  acts: [(u8, Act); 5],
+  stall_from: u8,
+  stall_for: u8,
+  extra_speed: u8?,
+) {
+  set_time_limit(120s)
+
+  // A small screen keeps this quick. The Session has no terminal to wait for.
+  (Terminal.columns, Terminal.rows) = (40, 9)
+  var game = Game.new(7), session = ui.Session.new((40, 9)), now = 0s
+  for index, (wait, act) in acts {
+    keys = if index == 0 { "8" + act.keys } else { "{act.keys}" }
+    now += 1ms * Int(wait)
+    Stdin.after(now, keys)
+    session.advance(1ms * Int(wait))
+    session.send_keys(keys)
+    _ = render(edit session, edit game)
+  }
+
+  // The dance is shown as it is now, and not as it was when the terminal fell behind.
+  Stdin.after(1610ms, "q")
+  session.advance(1600ms - now)
+  stall = (2ms * Int(stall_from), 2ms * Int(stall_from) + 3ms * Int(stall_for))
+  speed = extra_speed.map(extra => 30_000 + 500 * Int(extra))
+  expect run_slowly(stall, speed, recovers_at: 1300ms) == 0
+  expect last_screen().trim_end() == render(edit session, edit game).text().trim_end()
+}
+
+fn render(edit session: ui.Session, edit game: Game) -> tui.Frame {
+  session.render((edit provider) => with ui.View = edit provider { view.show(edit game) })
+}
+
+test "nothing piles up for a stalled terminal, however often it has to be redrawn" {
+  set_time_limit(120s)
+  for step in 1..=100 {
+    Stdin.after(50ms * step, "\x0c")
+    Terminal.after(50ms * step + 10ms, 80, 24 - step % 2)
+    Signals.after(50ms * step + 10ms, :winch)
+  }
+
+  Stdin.after(5500ms, " ")
+  Stdin.after(6040ms, "q")
+  expect run_slowly(stall: (10ms, 6s)) == 0
+  expect_shown(["Pole 1 of 16", "Q quit"])
+
+  // The screen is cleared for the first frame, and at most twice to catch up.
+  expect Stdout.out.size < 40_000 and Stdout.out.utf8_lossy().count("\x1b[2J") <= 3
 }
