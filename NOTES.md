@@ -26,6 +26,8 @@
 13. A course or an attempt pays one red envelope at most, and none if I lose it.
 14. The screen announces an envelope just when I've been given one, and the amount that it shows is
     the amount that was added.
+15. The same keys at the same times give me the same dance, however slowly my terminal takes the
+    picture.
 
 ## Other rules
 - A tap in the last half beat of a leap is kept, and its leap still lands one or two beats after the
@@ -63,6 +65,7 @@
 - The strain meter is put away after a win, when nothing can tear.
 - With `--seed`, a run's course depends on its level and on how many courses runs have started before
   it. A fresh course for a rehearsal depends on its level and on how many of those came before it.
+- Ctrl-Z stops the drum from the moment that it's pressed until the game is resumed.
 - The best applause is kept until the program ends. Nothing is saved.
 - The head's leap to the lettuce is counted as a landing. One that's off the beat is late for the
   first half of a beat, and early for the second.

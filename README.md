@@ -9,6 +9,9 @@ from pole to pole in time with the drum, and take the lettuce that hangs beyond 
 
 It's made for a terminal of 80 by 24 or larger, with 256 colors.
 
+If your terminal falls behind, as on a slow connection, the drum keeps its time and each key is still
+timed when it arrives. The picture skips to the present as soon as the terminal can take it.
+
 ## How to play
 
 | | Short leap: one gap, one beat | Long leap: a wide gap, two beats |
@@ -74,8 +77,7 @@ always at full tempo.
 All of the proofs share two gaps:
 
 - **They begin when the game handles a key,** and their times are measured from then. That every key
-  gets that far is only tested. If your terminal falls behind, as on a slow connection, keys are
-  handled late, and two that you pressed together can be timed far enough apart to tear the cloth.
+  gets that far as soon as it arrives, even on a slow terminal, is only tested.
 - **They stop where drawing begins.** The words, digits, colors and lit keys that you see are only
   tested.
 
@@ -148,7 +150,8 @@ overflow or a bad index that the compiler can't rule out is checked at run time.
 - **The tempo, the levels and the coaching,** including that the lit keys win a first course or any
   rehearsal at any pace, with the hands up to 60 ms apart, and that the advice gives the tail a
   deadline that it can meet.
-- **The terminal:** reading keys, quitting, signals and putting the screen back.
+- **The terminal:** reading keys, quitting, signals and putting the screen back. Random keys end in the
+  same screen on a slow or stalled terminal as with none, and frames don't pile up during a stall.
 
 ## The files in src/
 
@@ -161,3 +164,4 @@ overflow or a bad index that the compiler can't rule out is checked at run time.
 | promises | Proofs about several taps and frames in a row, as a player makes them |
 | picture, costume, street, scenery, finale, stage | Pixels, and the scene that's painted with them |
 | coach, captions, keys, view, main | The text, the keyboard and the terminal |
+| outbox | What keeps a slow terminal from holding up the keys and the drum |

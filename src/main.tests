@@ -15,11 +15,12 @@ with Env = FakeEnv.new(),
   Stdout, Console = FakeStdout.new(),
   Terminal = FakeTerminal.new()
 
-// Returns what the screen showed just before the program gave the terminal back.
+// Returns what the screen showed just before the program last gave the terminal back.
 fn last_screen() -> Text {
-  (drawn, _) = Stdout.out.cut_bytes("\x1b[?1049l")
+  output = Stdout.out.utf8_lossy()
+  visits = output.split_text("\x1b[?1049l").list()
   var pane = tui.Pane.new(80, 24, 0)
-  _ = pane.push(drawn)
+  _ = pane.push(visits[visits.size - 2])
   pane.frame(0).text()
 }
 
@@ -212,7 +213,10 @@ test "the same keys at the same times end in the same screen, however slow the t
 }
 
 fn render(edit session: ui.Session, edit game: Game) -> tui.Frame {
-  session.render((edit provider) => with ui.View = edit provider { view.show(edit game) })
+  session.render((edit provider) => with ui.View = edit provider {
+    view.play(edit game)
+    view.draw(game)
+  })
 }
 
 test "nothing piles up for a stalled terminal, however often it has to be redrawn" {
@@ -230,4 +234,21 @@ test "nothing piles up for a stalled terminal, however often it has to be redraw
 
   // The screen is cleared for the first frame, and at most twice to catch up.
   expect Stdout.out.size < 40_000 and Stdout.out.utf8_lossy().count("\x1b[2J") <= 3
+}
+
+test "Ctrl-Z stops the drum at once, even if the terminal is stalled" {
+  Stdin.after(0s, " d")
+  Stdin.after(100ms, "\x1a")
+  Stdin.after(4210ms, "q")
+  expect run_slowly(stall: (10ms, 3s)) == 0
+
+  // The fake job is resumed a second after the stall. So the head has flown for 300 ms in all.
+  expect_shown([" 32%", "Q quit"])
+}
+
+test "Q, Ctrl-C and SIGTERM each put a stalled terminal back" {
+  (typed, exit_code) = each(("q", u8(0)), ("\x03", u8(130)), ("", u8(130)))
+  if typed.is_empty() { Signals.after(1s, :term) } else { Stdin.after(1s, typed) }
+  expect run_slowly(stall: (10ms, 3s)) == exit_code and Terminal.mode is :normal
+  expect (Signals.exit_signal == :term) == typed.is_empty()
 }

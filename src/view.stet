@@ -10,10 +10,12 @@ const frame_interval = 25ms
 
 // This runs again after every key and every frame. Each key is its own event, and is timed when
 // it's read, so two that arrive within one frame both count.
-pub fn show(edit game: Game) {
+pub fn play(edit game: Game) {
   if ui.every("frame", frame_interval) { game.advance_to(ui.elapsed()) }
   ui.on_event(event => handle(edit game, event))
+}
 
+pub fn draw(game: Game) {
   ui.canvas(height: :fixed(1), (edit frame) => captions.draw_status(edit frame, game))
   ui.canvas(height: :fixed(1), (edit frame) => captions.draw_message(edit frame, game))
   ui.canvas((edit frame) => {

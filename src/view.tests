@@ -15,7 +15,10 @@ fn Player.new(size: (Int, Int) = (80, 24)) -> Player {
 
 fn Player.frame(edit self) -> tui.Frame {
   edit game = @game
-  @session.render((edit provider) => with ui.View = edit provider { show(edit game) })
+  @session.render((edit provider) => with ui.View = edit provider {
+    play(edit game)
+    draw(game)
+  })
 }
 
 // Types the keys all at once, and lets time pass.

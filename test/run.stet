@@ -48,6 +48,16 @@ fn main() {
   wait_for(terminal, edit screen, "Pole 1 of 44   Speed 75%")
   terminal.add("\x1b".bytes)
   wait_for(terminal, edit screen, "Demonstration")
+
+  // Nobody reads the terminal during these taps, and Ctrl-L gives the program more to draw. If they
+  // had to wait for the terminal, they'd be read together, and only the first pair would count.
+  terminal.add("1".bytes)
+  for _ in 0..3 {
+    _ = tasks.sleep(1500ms)
+    terminal.add("\x0cfj".bytes)
+  }
+
+  wait_for(terminal, edit screen, "Pole 4 of 16")
   terminal.add("q".bytes)
 
   // Read to the end, since it can't end while the terminal's buffer is full.
