@@ -888,3 +888,79 @@ test "the longest announcement fits in 80 columns, and the demonstration makes n
   player.expect_shown(["Best 0"])
   player.expect_no_envelope()
 }
+
+// Makes the taps that are due by the beat `until`, in a dance that began when the program did, and
+// stops on that beat.
+fn Player.dance_until(edit self, taps: [(F64, Str)], until: F64) {
+  var now = 0s
+  for (beats, typed) in taps.filter(tap => tap.0 <= until) + [(until, "")] {
+    ticks = (100.0 * beats).round().to_int() else panic("it isn't a number")
+    due = 1ms * (600 * ticks).ceil_div(@game.performance.beats_per_minute())
+    @press("", then: due - now)
+    @press(typed)
+    now = due
+  }
+}
+
+// On the first rehearsal of level 3, the head lands before a wide gap on beat 15. The tail is in
+// the air over another until beat 16.
+const to_second_wide_gap: List<(F64, Str)> = [
+  (1.0, "fj"),
+  (2.0, "fj"),
+  (3.0, "fj"),
+  (4.0, "fj"),
+  (5.0, "dj"),
+  (7.0, "fk"),
+  (9.0, "fj"),
+  (10.0, "fj"),
+  (11.0, "fj"),
+  (12.0, "dj"),
+  (14.0, "fk"),
+]
+
+fn rehearsed(taps: [(F64, Str)], until: F64, start: Str = "3") -> Player {
+  var player = Player()
+  player.press(start)
+  player.dance_until(to_second_wide_gap + taps, until)
+  player
+}
+
+const astride_words = "The tail has a wide gap to cross. When both keys light, tap them at once."
+
+test "the coach says to wait for a tail that's high over a wide gap, and then calls for it" {
+  (until, lit, words) = each(
+    (14.9, "", "Wide gap! Leap long when both keys light, and tap them at once."),
+    (15.1, "", "Wait for the tail's key to light, then tap it."),
+    (15.4, "", "Wait for the tail's key to light, then tap it."),
+    (15.6, "J", "Now the tail, before the cloth tears!"),
+    (15.85, "", astride_words),
+  )
+
+  var player = rehearsed([(15.0, "d"), (15.7, "j")], until, each("3", "3--"))
+  expect player.message() == words and player.lit_keys() == lit
+}
+
+test "a tail that waits for its key crosses, and so does one that goes with the head" {
+  (tail_at, applause) = each((15.7, 725), (15.0, 840))
+  var player = rehearsed([(15.0, "d"), (tail_at, "j")], until: 18.0)
+  expect player.game.performance.lion.outcome is none
+  player.expect_shown(["Pole 13 of 24", "Applause {applause}"])
+}
+
+test "the coach doesn't call for a tail whose tap has counted with the head's" {
+  var player = rehearsed([(15.0, "dj")], until: 15.0)
+  while player.game.performance.tick <= 1600 {
+    expect player.message() == astride_words
+    player.press("", then: 25ms)
+  }
+}
+
+test "the coach says to bring the tail up, unless its tap is waiting" {
+  var waiting = Player(), behind = Player()
+  waiting.dance_until([(0.0, " "), (1.0, "f"), (1.2, "j"), (1.6, "fj")], 2.1)
+  expect waiting.game.performance.lion.tail.early_tap is not none
+  expect waiting.message().starts_with("Tap the lit keys")
+
+  behind.dance_until([(0.0, " "), (1.0, "f")], 2.1)
+  expect behind.message() == "Bring the tail up." and behind.lit_keys() == "J"
+}
