@@ -37,19 +37,34 @@ fn next_leap(performance: Performance, half: Half) -> Leap? {
   if slot < goal { leap_from(lion.course, slot) } else { none }
 }
 
+const tail_call = "Bring the tail up."
+const urgent_tail_call = "Now the tail, before the cloth tears!"
+
 pub fn advice(performance: Performance) -> Str {
+  // The tail is called for only if its tap would count, and the taps so far leave it behind.
+  claim if result == tail_call or result == urgent_tail_call {
+    is_tail_left_behind(performance.lion)
+      and every now: Duration { performance.is_ready(:tail, now) }
+  }
+
   lion = performance.lion
   head_leap = next_leap(performance, :head)
   tail_leap = next_leap(performance, :tail) else return ""
-  if lion.head.slot - lion.tail.slot > 2 { return "Now the tail, before the cloth tears!" }
+  if lion.head.slot - lion.tail.slot > 2 { return urgent_tail_call }
   if tail_leap is :long {
     return "The tail has a wide gap to cross. When both keys light, tap them at once."
   }
 
-  if lion.head.slot - lion.tail.slot == 2 { return "Bring the tail up." }
+  if lion.head.slot - lion.tail.slot == 2 { return tail_call }
   if head_leap == :long {
     return "Wide gap! Leap long, and bring the tail within a beat."
   }
 
   "Tap the lit keys on the drumbeat, together or the head first."
+}
+
+// With no more taps, the head will stop beyond the tail's next pole.
+spec fn is_tail_left_behind(lion: Lion) -> Bool {
+  tail = lion.tail.destination()
+  lion.head.destination() > tail + if lion.course.has_pole(tail + 1) { 1 } else { 2 }
 }

@@ -1,5 +1,6 @@
 import random
 import ./course { Level, lay_out }
+import ./dancer { Dancer }
 import ./helpers { course_of }
 import ./rehearsal { Rehearsal, Speed }
 
@@ -131,4 +132,123 @@ test "a rehearsal of any level has the first level's help" {
   performance = Performance.new(:player, course_of("=-"), each(1..=8), 0, 0s, rehearsal)
   expect hint_for(performance, :head) == :long and hint_for(performance, :tail) == :short
   expect advice(performance).starts_with("Wide gap!")
+}
+
+// Returns the slot where the dancer comes to rest with no more taps.
+fn resting_slot(take dancer: Dancer) -> Int {
+  while dancer.is_airborne() {
+    _ = dancer.fly()
+    dancer.take_off()
+  }
+
+  dancer.slot
+}
+
+fn right_leap(lion: Lion, half: Half) -> Leap {
+  leap_from(lion.course, resting_slot(lion.dancer(half)))
+}
+
+// Returns moments from a dance by a player who picks the right leaps, but at any time and with
+// either hand or both. When it ends, it's taken up again from an earlier moment.
+fn clumsy_moments(seed: Int, level: Level, speed: Speed) -> List<Performance> {
+  var rng = random.new(seed)
+  course = lay_out(edit rng, level)
+  var moments: List<(Performance, Duration)> = [
+    (Performance.new(:player, course, level, 0, 0s, Rehearsal { mark: 3, speed }), 0s),
+  ]
+
+  var from = 0
+  for _ in 0..300 {
+    var next = moments[from].0
+    now = moments[from].1 + 1ms * rng.below(40_000 / next.beats_per_minute())
+    next.advance_to(now)
+    first = Half.all[rng.below(2)]
+    for half in [first, first.other()].first_items(rng.below(3)) {
+      next.tap(half, right_leap(next.lion, half), now)
+    }
+
+    if next.lion.outcome is none {
+      from = moments.size
+      moments.push((next, now))
+    } else {
+      from = rng.below(moments.size)
+    }
+  }
+
+  moments.map(moment => moment.0)
+}
+
+test "a tail that must go next is called for while its key is lit, and told to wait until then" (
+  seed: Int,
+  level: Level,
+  speed: Speed,
+) {
+  for performance in clumsy_moments(seed, level, speed) {
+    (lion, words) = (performance.lion, advice(performance))
+    must_go = resting_slot(lion.head) > resting_slot(lion.tail) + right_leap(lion, :tail).slots
+    is_lit = hint_for(performance, :tail) is not none
+    is_call = words.starts_with("Now the tail") or words.starts_with("Bring the tail up")
+    expect is_call == (must_go and is_lit)
+    expect words.starts_with("Wait for the tail's key")
+      == (must_go and lion.verdict(:tail) is not :counts)
+    expect words.size <= 80
+  }
+}
+
+fn Lion.wait(edit self, ticks: Int) {
+  for _ in 0..ticks { _ = @tick() }
+}
+
+// Stops early if the dance ends.
+fn Lion.wait_for_both(edit self, test: fn(Dancer) -> Bool) {
+  while @outcome is none and not (test(@head) and test(@tail)) { _ = @tick() }
+}
+
+// Returns the lion at rest, after the head has leapt and the tail has followed this much later.
+fn after_both_leap(take lion: Lion, delay: Int) -> Lion {
+  lion.tap(:head, right_leap(lion, :head))
+  lion.wait(delay)
+  lion.tap(:tail, right_leap(lion, :tail))
+  lion.wait(400)
+  lion
+}
+
+// Returns the lion at rest, after the tail has left each of its leaps until the cloth's last tick.
+fn after_tail_dawdles(take lion: Lion) -> Lion {
+  for _ in 0..600 {
+    var ahead = copy lion
+    ahead.wait(1)
+    if ahead.outcome == :torn { lion.tap(:tail, right_leap(lion, :tail)) }
+    lion.wait(1)
+  }
+
+  lion
+}
+
+test "whenever the coach gives a deadline, meeting it keeps the cloth whole" (
+  seed: Int,
+  level: Level,
+  speed: Speed,
+) {
+  set_time_limit(120s)
+  for performance in clumsy_moments(seed, level, speed) {
+    words = advice(performance)
+    var lion = performance.lion
+    if words.contains("within a beat") {
+      across = resting_slot(lion.head)
+      for delay in [0, 25, 50, 75, 100] {
+        after = after_both_leap(lion, delay)
+        expect after.outcome is none | some(:won) and after.place == across
+      }
+    } else if words.contains("before the cloth tears") {
+      expect after_tail_dawdles(lion).outcome != :torn
+    } else if words.contains("at once") {
+      lion.wait_for_both(dancer => {
+        if words.contains("land") { not dancer.is_airborne() } else { dancer.is_ready() }
+      })
+
+      // At the fastest tempo, a pair's taps can be 49 ticks apart.
+      for delay in [0, 49] { expect after_both_leap(lion, delay).outcome != :torn }
+    }
+  }
 }
