@@ -28,6 +28,8 @@
     the amount that was added.
 15. The same keys at the same times give me the same dance, however slowly my terminal takes the
     picture.
+16. The coach calls for the tail only when its tap is needed and would count, and meeting a deadline
+    that it gives never tears the cloth.
 
 ## Other rules
 - A tap in the last half beat of a leap is kept, and its leap still lands one or two beats after the
@@ -40,6 +42,12 @@
   the dance has ended doesn't bring them up.
 - The two hands' keys light together, once both would count. If one dancer has been left behind, just
   that one's key is lit. They light up to half a beat before a landing, at every level and speed.
+- The coach treats a tap that's waiting as made. If the tail must go next, it calls for the tail while
+  its key is lit, and until then says to wait for that key.
+- The coach says "within a beat" only while both keys are lit, and the tail's own gap is narrow.
+- A head that's tapped early hurries, and can outrun the tail. Where that could tear the cloth, the
+  coach says "Bring the tail up." in place of "Now the tail, before the cloth tears!", and "Let both
+  land" in place of "When both keys light".
 - At a wide gap, the tail may leave a moment before the head.
 - Height doesn't stretch the cloth. Strain comes from the distance along the course alone.
 - Capital letters work too, so Caps Lock does no harm.

@@ -99,6 +99,8 @@ All of the proofs share two gaps:
 - **An ignored tap is called "too soon",** unless the head is bound for the lettuce. If a partner makes
   it count, the words go, so a tap that's still called "too soon" hasn't moved its dancer.
 - **A key is lit only when its tap would count.** That it's the right key is only tested.
+- **The coach calls for the tail only when its tap would count,** and the head is bound for somewhere
+  past the tail's next pole. That it does call then, and all of its other words, are only tested.
 
 ### Tears and falls
 - **The strain is 100% when the cloth has torn, and at no other time.** It rises evenly from 0% at one
@@ -148,8 +150,8 @@ overflow or a bad index that the compiler can't rule out is checked at run time.
 - **Whole dances of random taps,** whose leaps, counts, places, applause, envelopes and "too soon" are
   compared with a plain model. So are random visits to runs and rehearsals, with their marks and speeds.
 - **The tempo, the levels and the coaching,** including that the lit keys win a first course or any
-  rehearsal at any pace, with the hands up to 60 ms apart, and that the advice gives the tail a
-  deadline that it can meet.
+  rehearsal at any pace, with the hands up to 60 ms apart. Throughout random, clumsy dances, meeting
+  any deadline that the coach gives keeps the cloth whole.
 - **The terminal:** reading keys, quitting, signals and putting the screen back. Random keys end in the
   same screen on a slow or stalled terminal as with none, and frames don't pile up during a stall.
 

@@ -1,5 +1,5 @@
 // The help that a player gets on the first level of a run, and in every rehearsal.
-import ./dancer { Leap }
+import ./dancer { Dancer, Leap }
 import ./lion { Half, Lion }
 import ./performance { Performance }
 import ./teacher { leap_from }
@@ -26,11 +26,14 @@ fn is_due(lion: Lion, half: Half) -> Bool {
   other.is_ready() or other.early_tap is not none
 }
 
+fn is_coached(performance: Performance) -> Bool {
+  performance.lion.outcome is none and (performance.level == 1 or performance.rehearsal is not none)
+}
+
 // Returns the leap that would take this dancer on to the next pole, or none if there's no help.
 fn next_leap(performance: Performance, half: Half) -> Leap? {
   lion = performance.lion
-  is_coached = performance.level == 1 or performance.rehearsal is not none
-  if not is_coached or lion.outcome is not none { return none }
+  if not is_coached(performance) { return none }
 
   slot = lion.dancer(half).slot
   goal = if half is :head { lion.course.lettuce() } else { lion.course.last_pole() }
@@ -48,19 +51,58 @@ pub fn advice(performance: Performance) -> Str {
   }
 
   lion = performance.lion
-  head_leap = next_leap(performance, :head)
-  tail_leap = next_leap(performance, :tail) else return ""
-  if lion.head.slot - lion.tail.slot > 2 { return urgent_tail_call }
-  if tail_leap is :long {
-    return "The tail has a wide gap to cross. When both keys light, tap them at once."
+  (head, tail) = (bound_for(lion.head), bound_for(lion.tail))
+  if not is_coached(performance) or tail >= lion.course.last_pole() { return "" }
+
+  tail_leap = leap_from(lion.course, tail)
+  is_tail_lit = hint_for(performance, :tail) is not none
+  if head > tail + tail_leap.slots {
+    if not is_tail_lit { return "Wait for the tail's key to light, then tap it." }
+    return if head - tail > 2 and not tears_in_hurry(lion) { urgent_tail_call } else { tail_call }
   }
 
-  if lion.head.slot - lion.tail.slot == 2 { return tail_call }
-  if head_leap == :long {
-    return "Wide gap! Leap long, and bring the tail within a beat."
+  if tail_leap is :long {
+    if head == tail { return "Wide gap! Leap long with the head." }
+    return if lights_too_soon(lion) {
+      "The tail has a wide gap to cross. Let both land, then tap both keys at once."
+    } else {
+      "The tail has a wide gap to cross. When both keys light, tap them at once."
+    }
+  }
+
+  if leap_from(lion.course, head) is :long {
+    return if is_tail_lit and lion.course.has_pole(tail) {
+      "Wide gap! Leap long, and bring the tail within a beat."
+    } else {
+      "Wide gap! Leap long when both keys light, and tap them at once."
+    }
   }
 
   "Tap the lit keys on the drumbeat, together or the head first."
+}
+
+// The advice is about the next tap, so a leap that's waiting is as good as made.
+fn bound_for(dancer: Dancer) -> Int { dancer.slot + (dancer.early_tap?.leap.slots else 0) }
+
+// A head that was tapped early hurries to make up the time, and no tail can keep up with it. This
+// says whether the cloth would tear meanwhile, in which case the tail doesn't have until the tear.
+fn tears_in_hurry(take lion: Lion) -> Bool {
+  while lion.outcome is none and (lion.head.lag > 0 or (lion.head.early_tap?.lag else 0) > 0) {
+    _ = lion.tick()
+  }
+
+  lion.outcome == :torn
+}
+
+// Says whether a head that's tapped as both keys light would tear the cloth before the tail lands.
+fn lights_too_soon(take lion: Lion) -> Bool {
+  while lion.outcome is none and not (lion.head.is_ready() and lion.tail.is_ready()) {
+    _ = lion.tick()
+  }
+
+  lion.tap(:head, leap_from(lion.course, lion.head.slot))
+  while lion.outcome is none and lion.tail.is_airborne() { _ = lion.tick() }
+  lion.outcome == :torn
 }
 
 // With no more taps, the head will stop beyond the tail's next pole.

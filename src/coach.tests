@@ -247,8 +247,37 @@ test "whenever the coach gives a deadline, meeting it keeps the cloth whole" (
         if words.contains("land") { not dancer.is_airborne() } else { dancer.is_ready() }
       })
 
+      // The taps so far may end the dance before the moment that the coach named.
+      if lion.outcome is not none { continue }
+
       // At the fastest tempo, a pair's taps can be 49 ticks apart.
       for delay in [0, 49] { expect after_both_leap(lion, delay).outcome != :torn }
     }
   }
+}
+
+// Returns a lion at level 1 whose head leapt a wide gap at 0s, and whose tail followed at `now`.
+fn astride(now: Duration) -> Performance {
+  var performance = Performance.new(:player, course_of("=--"), level: 1, applause: 0, now: 0s)
+  performance.tap(:head, :long, 0s)
+  performance.tap(:tail, :short, now)
+  performance
+}
+
+test "the tail isn't given until the tear while a hurrying head can outrun it" {
+  var performance = astride(0s)
+  performance.tap(:head, :short, 1s)
+  performance.advance_to(1350ms)
+  expect advice(performance) == "Bring the tail up."
+  performance.tap(:tail, :long, 1350ms)
+  performance.advance_to(5s)
+  expect performance.lion.outcome == :torn
+}
+
+test "both dancers are told to land first if tapping as their keys light would tear the cloth" {
+  var performance = astride(850ms)
+  performance.advance_to(1163ms)
+  expect advice(performance).ends_with("Let both land, then tap both keys at once.")
+  expect hint_for(performance, :head) == :short and hint_for(performance, :tail) == :long
+  expect after_both_leap(performance.lion, 0).outcome == :torn
 }
