@@ -1,6 +1,6 @@
 // A Session runs the view with no terminal.
 import ./course { Height }
-import ./helpers { pixels_of }
+import ./helpers { pixels_of, readme_allows }
 import ./lion { Half }
 import ./picture { Paint }
 import ./teacher { leap_from }
@@ -963,4 +963,23 @@ test "the coach says to bring the tail up, unless its tap is waiting" {
 
   behind.dance_until([(0.0, " "), (1.0, "f")], 2.1)
   expect behind.message() == "Bring the tail up." and behind.lit_keys() == "J"
+}
+
+test "a tail that's astride a wide gap crosses if it follows within half a beat" {
+  var player = rehearsed([(16.0, "dj"), (18.0, "d"), (18.4, "k")], until: 21.0)
+  expect player.game.performance.lion.outcome is none
+  player.expect_shown(["Pole 14 of 24"])
+}
+
+test "README.md's advice allows neither a tail that's too late astride, nor one that's too soon" {
+  cases: List<(List<(F64, Str)>, F64, Int, Str, Str)> = [
+    ([(16.0, "dj")], 18.0, 60, "k", "Pole 13 of 24"),
+    ([], 15.0, 42, "j", "Pole 12 of 24"),
+  ]
+
+  (earlier, head_at, delay, tail_key, place) = cases[each(0..2)]
+  taps = earlier + [(head_at, "d"), (head_at + F64(delay) / 100.0, tail_key)]
+  var player = rehearsed(taps, until: 21.0)
+  player.expect_shown(["The cloth tore!", place])
+  expect not readme_allows(rehearsed(earlier, head_at).game.performance.lion, delay)
 }
