@@ -1,7 +1,7 @@
 import random
 import ./course { Level, lay_out }
 import ./dancer { Dancer }
-import ./helpers { course_of }
+import ./helpers { course_of, readme_allows }
 import ./rehearsal { Rehearsal, Speed }
 
 test "the coach talks the player over a wide gap" {
@@ -280,4 +280,22 @@ test "both dancers are told to land first if tapping as their keys light would t
   expect advice(performance).ends_with("Let both land, then tap both keys at once.")
   expect hint_for(performance, :head) == :short and hint_for(performance, :tail) == :long
   expect after_both_leap(performance.lion, 0).outcome == :torn
+}
+
+test "README.md's advice crosses every wide gap, whatever came before it" (
+  seed: Int,
+  level: Level,
+  speed: Speed,
+) {
+  set_time_limit(120s)
+  for performance in clumsy_moments(seed, level, speed) {
+    lion = performance.lion
+    (head, tail) = (resting_slot(lion.head), resting_slot(lion.tail))
+    are_neighbors = head == tail + right_leap(lion, :tail).slots and lion.course.has_pole(head)
+    if not are_neighbors or Half.all.all(half => right_leap(lion, half) is :short) { continue }
+    for delay in [0, 25, 49, 75, 100].filter(ticks => readme_allows(lion, ticks)) {
+      after = after_both_leap(lion, delay)
+      expect after.outcome is none | some(:won) and after.place == head
+    }
+  }
 }
