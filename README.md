@@ -27,8 +27,15 @@ Space or Enter starts, and Q quits. The lion faces left, so each half is on its 
   apart.
 - **Keep the dancers one or two gaps apart.** The cloth tears at two and a half, which the meter
   shows as 100%. At under half a gap, the tail trips over the head.
-- **At a wide gap, don't let the tail wait.** Leap with both hands at once, or send the tail within
-  a beat, while the head is still in the air.
+- **At a wide gap, let both dancers land on neighboring poles, and then tap both hands at once,** at
+  most 190 ms apart. Do that for the head's leap over it, and again for the tail's. It's safe at every
+  wide gap, and for the leap to the lettuce.
+- **If the head goes first, the tail can't wait for it to land.** From a stand one narrow gap apart,
+  the tail has a beat to follow. But there are two places where that fails:
+  - **The tail has under half a beat when the lion is astride a wide gap,** as it is where two wide
+    gaps follow each other.
+  - **The tail must wait while it's high over a wide gap,** as it is when the head comes to another
+    just one narrow gap later. By itself, its tap is too soon until the last half beat of its leap.
 - **Taps that you make together count together.** A tap is *too soon* if its dancer has more than half
   a beat still to fly, and no tap waiting. It's ignored, unless it's in a pair with a tap that counts.
   Then its dancer takes off on landing, for a full one or two beats. Two taps in a row are a *pair* if
@@ -151,7 +158,7 @@ overflow or a bad index that the compiler can't rule out is checked at run time.
   compared with a plain model. So are random visits to runs and rehearsals, with their marks and speeds.
 - **The tempo, the levels and the coaching,** including that the lit keys win a first course or any
   rehearsal at any pace, with the hands up to 60 ms apart. Throughout random, clumsy dances, meeting
-  any deadline that the coach gives keeps the cloth whole.
+  any deadline that the coach gives keeps the cloth whole, and this page's advice crosses each wide gap.
 - **The terminal:** reading keys, quitting, signals and putting the screen back. Random keys end in the
   same screen on a slow or stalled terminal as with none, and frames don't pile up during a stall.
 
