@@ -31,8 +31,9 @@ pub fn pixels_of(frame: Frame) -> Picture {
 }
 
 fn paint_in(color: Color) -> Paint {
-  :numbered(paint) = color else panic("a cell was left unpainted")
-  paint
+  if color is :numbered(paint) { return paint }
+  first_eight: List<Color> = [:black, :red, :green, :yellow, :blue, :magenta, :cyan, :white]
+  u8(first_eight.find(color) else panic("a cell was left unpainted"))
 }
 
 const readme: [u8] = embed "../README.md"

@@ -5,6 +5,7 @@ import system { FakeEnv, FakeLog, FakeStdin, FakeStdout }
 import tasks
 import unix { FakeTerminal }
 import extra/tui
+import ./helpers { pixels_of }
 import ./keys { key_for }
 import ./teacher { leap_from }
 
@@ -16,13 +17,15 @@ with Env = FakeEnv.new(),
   Terminal = FakeTerminal.new()
 
 // Returns what the screen showed just before the program last gave the terminal back.
-fn last_screen() -> Text {
+fn last_frame() -> tui.Frame {
   output = Stdout.out.utf8_lossy()
   visits = output.split_text("\x1b[?1049l").list()
   var pane = tui.Pane.new(80, 24, 0)
   _ = pane.push(visits[visits.size - 2])
-  pane.frame(0).text()
+  pane.frame(0)
 }
+
+fn last_screen() -> Text { last_frame().text() }
 
 test "q quits, and the terminal is put back" {
   // If the q were lost, the program would rightly keep running.
@@ -251,4 +254,47 @@ test "Q, Ctrl-C and SIGTERM each put a stalled terminal back" {
   if typed.is_empty() { Signals.after(1s, :term) } else { Stdin.after(1s, typed) }
   expect run_slowly(stall: (10ms, 3s)) == exit_code and Terminal.mode is :normal
   expect (Signals.exit_signal == :term) == typed.is_empty()
+}
+
+table Colors | term: Str        | no_color: Str {
+  full       | "xterm-256color" | ""
+  sixteen    | "xterm"          | ""
+  unwanted   | "xterm-256color" | "1"
+  dumb       | "dumb"           | ""
+}
+
+// Types the keys at their times, and returns what a terminal with these colors shows at `until`.
+fn seen_with(colors: Colors, typed: [(Duration, Str)], until: Duration) -> tui.Frame {
+  run_as_written()
+  sim.set_max_delay(0ms)
+  Env.arguments = ["--seed", "7"]
+  Env.vars["TERM"] = colors.term
+  Env.vars["NO_COLOR"] = colors.no_color
+  for (time, keys) in typed.filter(step => step.1 != "") { Stdin.after(time, keys) }
+  Stdin.after(until + 1ms, "q")
+  expect main() == 0
+  last_frame()
+}
+
+test "with 16 colors, a pole differs from the sky beside it" {
+  screen = each("", "1", "2", "3", "4", "5", "6", "7", "8")
+  picture = pixels_of(seen_with(:sixteen, [(0s, screen)], until: 0s))
+
+  // This is the third pole's shaft, below the lowest that its top can be.
+  for y in 33..38 {
+    expect picture.at(31, y) != picture.at(30, y) and picture.at(32, y) != picture.at(33, y)
+  }
+}
+
+test "with 16 colors, the cloth and the meter are yellow at 0%, and red at 66%" {
+  (until, strain, paint) = each((0s, " 0%", u8(11)), (beat * 5 / 2, " 66%", u8(9)))
+  level = "{each(1..=8)}"
+  frame = seen_with(:sixteen, [(0s, level), (beat, "f")], until)
+  picture = pixels_of(frame)
+  expect frame.runs()[0].any(run => {
+    run.text.contains(strain) and run.style.color == :numbered(paint)
+  })
+
+  // Nothing but the cloth is in this column, between the lanterns and the poles.
+  expect List.filled_by(18, y => picture.at(50, 12 + y)).has(paint)
 }
