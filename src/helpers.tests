@@ -47,3 +47,28 @@ pub fn readme_allows(lion: Lion, delay: Int) -> Bool {
   if is_airborne and advice.contains("let both dancers land") { return false }
   delay <= if advice.contains("a beat") { 100 } else { 49 }
 }
+
+// The first 16 paints, as xterm shows them.
+const xterm_colors: [Int] = [0x000000, 0xcd0000, 0x00cd00, 0xcdcd00, 0x0000ee, 0xcd00cd, 0x00cdcd, 0xe5e5e5, 0x7f7f7f, 0xff0000, 0x00ff00, 0xffff00, 0x5c5cff, 0xff00ff, 0x00ffff, 0xffffff]
+
+// How much light a paint gives, from 0 to 1, as the Web Content Accessibility Guidelines measure
+// it.
+fn luminance(paint: Paint) -> F64 {
+  (number, steps) = (Int(paint), [0, 95, 135, 175, 215, 255])
+  channels = if number >= 232 {
+    [8 + 10 * (number - 232); 3]
+  } else if number < 16 {
+    color = xterm_colors[number]
+    [color >> 16, (color >> 8) & 0xff, color & 0xff]
+  } else {
+    [steps[(number - 16) / 36], steps[(number - 16) / 6 % 6], steps[(number - 16) % 6]]
+  }
+
+  light = channels.map(channel => ((F64(channel) / 255.0 + 0.055) / 1.055).pow(2.4))
+  0.2126 * light[0] + 0.7152 * light[1] + 0.0722 * light[2]
+}
+
+// Those guidelines ask for a contrast of 3 to 1 in graphics.
+pub fn stands_out(paint: Paint, background: Paint) -> Bool {
+  (luminance(paint) + 0.05) / (luminance(background) + 0.05) >= 3.0
+}

@@ -5,8 +5,9 @@ import system { FakeEnv, FakeLog, FakeStdin, FakeStdout }
 import tasks
 import unix { FakeTerminal }
 import extra/tui
-import ./helpers { pixels_of }
+import ./helpers { pixels_of, stands_out }
 import ./keys { key_for }
+import ./picture { Paint }
 import ./teacher { leap_from }
 
 with Env = FakeEnv.new(),
@@ -297,4 +298,58 @@ test "with 16 colors, the cloth and the meter are yellow at 0%, and red at 66%" 
 
   // Nothing but the cloth is in this column, between the lanterns and the poles.
   expect List.filled_by(18, y => picture.at(50, 12 + y)).has(paint)
+}
+
+// In 256 colors, these are a pole's top and its lit side, a spark, and the cloth from gold to red.
+const dance_paints: [Paint] = [153, 67, 227, 220, 214, 208, 202, 196]
+
+// Returns each cell's character and style, row by row.
+fn cells_of(frame: tui.Frame) -> List<List<(Char, tui.Style)>> {
+  frame.runs().map(runs => {
+    var cells = runs.flat_map(run => run.text.char_list().map(glyph => (glyph, run.style)))
+    cells.grow_to(frame.columns, (' ', tui.Style {}))
+    cells
+  })
+}
+
+// Returns the frame that the view asks for in 256 colors, this long after the keys.
+fn asked_for(keys: Str, until: Duration) -> tui.Frame {
+  var game = Game.new(7), session = ui.Session.new((80, 24))
+  session.send_keys(keys)
+  _ = render(edit session, edit game)
+  session.advance(until)
+  render(edit session, edit game)
+}
+
+test "in any colors, the poles, the cloth and the sparks stand out from the scenery beside them" {
+  set_time_limit(120s)
+  colors = each(Colors.all)
+  (keys, until) = each(
+    ("", 0s),
+    ("1d", 900ms),
+    ("2d", 0s),
+    ("3d", 200ms),
+    ("4d", 0s),
+    ("5d", 400ms),
+    ("6d", 0s),
+    ("7d", 100ms),
+    ("8d", 450ms),
+  )
+
+  (asked, frame) = (pixels_of(asked_for(keys, until)), seen_with(colors, [(0s, keys)], until))
+  cells = cells_of(frame)
+  seen = if colors is :full | :sixteen { some(pixels_of(frame)) } else { none }
+  for y in 4..46 {
+    for x in 1..79 {
+      if not (asked.at(x, y) is some(wanted) and dance_paints.has(wanted)) { continue }
+
+      // The scenery is made of blank cells, so with no color, anything else shows against it.
+      expect cells[y / 2][x].0 != ' '
+      picture = seen else continue
+      for beside in [x - 1, x + 1].filter(column => cells[y / 2][column].0 == ' ') {
+        expect (picture.at(x, y), picture.at(beside, y)) is (some(paint), some(background))
+          and stands_out(paint, background)
+      }
+    }
+  }
 }

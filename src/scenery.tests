@@ -1,20 +1,8 @@
+import ./helpers { stands_out }
+
 test "every row of a skyline is as long as the first, so that it repeats with no seam" {
   skyline = scene_at(each(1..=8)).skyline
   expect skyline.all(row => row.size == skyline[0].size)
-}
-
-// How much light a paint gives, from 0 to 1, as the Web Content Accessibility Guidelines measure
-// it.
-fn luminance(paint: Paint) -> F64 {
-  (number, steps) = (Int(paint), [0, 95, 135, 175, 215, 255])
-  channels = if number >= 232 {
-    [8 + 10 * (number - 232); 3]
-  } else {
-    [steps[(number - 16) / 36], steps[(number - 16) / 6 % 6], steps[(number - 16) % 6]]
-  }
-
-  light = channels.map(channel => ((F64(channel) / 255.0 + 0.055) / 1.055).pow(2.4))
-  0.2126 * light[0] + 0.7152 * light[1] + 0.0722 * light[2]
 }
 
 // A pole's top and its lit side, a spark, and the cloth from gold to red.
@@ -32,10 +20,9 @@ test "the poles, the sparks and the cloth stand out from all that can be behind 
     }
   }
 
-  // Those guidelines ask for a contrast of 3 to 1 in graphics.
   for background in behind {
     for paint in dance_paints {
-      expect (luminance(paint) + 0.05) / (luminance(background) + 0.05) >= 3.0
+      expect stands_out(paint, background)
     }
   }
 }
