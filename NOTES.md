@@ -87,4 +87,5 @@
 - At 80 by 24, no text hides the meter, the keys, the drum, the lion or the poles' tops, or pushes the
   level or the applause off the screen.
 - Each level has its own sky and skyline, which are dark wherever the lion, the poles and the sparks
-  go. A terminal with no color doesn't show them.
+  go. A terminal with no color doesn't show them, and one with 16 has plain black in their place.
+- With 16 colors, the cloth and the meter are yellow, and turn red at 45% strain.

@@ -1,4 +1,5 @@
 // The lines of text above and below the stage.
+import colors { ColorSupport }
 import extra/tui { Frame, Run, Style }
 import ./costume { cloth_paint }
 import ./coach { advice, hint_for }
@@ -40,17 +41,17 @@ fn put_line(edit frame: Frame, left: [Run], middle: [Run], right: [Run]) {
   frame.put_row(max(0, (frame.columns - tui.row_width(middle)) / 2), 0, middle)
 }
 
-pub fn draw_status(edit frame: Frame, game: Game) {
+pub fn draw_status(edit frame: Frame, game: Game, palette: ColorSupport) {
   // Until a win there's always a meter, and it's given the strain that decides a tear.
   claim if game.performance.lion.outcome != :won { strain_meter called }
-  claim before strain_meter(strain) { strain == game.performance.lion.strain() }
+  claim before strain_meter(strain, _) { strain == game.performance.lion.strain() }
 
-  performance = game.performance
+  lion = game.performance.lion
   put_line(
     edit frame,
     billing(game),
     // After a win the lion only poses, and nothing can tear.
-    if performance.lion.outcome == :won { [] } else { strain_meter(performance.lion.strain()) },
+    if lion.outcome == :won { [] } else { strain_meter(lion.strain(), palette) },
     score(game),
   )
 }
@@ -69,13 +70,13 @@ fn score(game: Game) -> List<Run> {
   [run("Applause {crowd.applause}", gold), run(" ×{crowd.multiplier()}", white)]
 }
 
-fn strain_meter(strain: Strain) -> List<Run> {
+fn strain_meter(strain: Strain, palette: ColorSupport) -> List<Run> {
   filled = filled_cells(strain)
   [
     run("Strain ", gray),
-    run("█".repeat(filled), cloth_paint(strain)),
+    run("█".repeat(filled), cloth_paint(strain, palette)),
     run("░".repeat(meter_cells - filled), 239),
-    run("{strain}%".pad_start(5), cloth_paint(strain)),
+    run("{strain}%".pad_start(5), cloth_paint(strain, palette)),
   ]
 }
 

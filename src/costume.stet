@@ -1,4 +1,5 @@
 // Paints the lion. It faces left, so that the head is on the side of the hand that works it.
+import colors { ColorSupport }
 import ./lion { Strain, tearing_strain }
 import ./picture { Paint, Picture }
 
@@ -77,13 +78,15 @@ table tail_sprite(is_wagging: Bool) -> [Str; 4] {
   true  => ["....", "..WW", ".WRRW", "YYWW"]
 }
 
-// The cloth goes from gold to red as it stretches.
-pub table cloth_paint(strain: Strain) -> Paint {
-  0..=19   => 220
-  20..=44  => 214
-  45..=69  => 208
-  70..=84  => 202
-  85..=100 => 196
+// The cloth goes from gold to red as it stretches. There's no orange among 16 colors.
+pub table cloth_paint(strain: Strain, palette: ColorSupport) -> Paint {
+  0..=44   | :ansi16 => 11
+  45..=100 | :ansi16 => 9
+  0..=19   | _       => 220
+  20..=44  | _       => 214
+  45..=69  | _       => 208
+  70..=84  | _       => 202
+  85..=100 | _       => 196
 }
 
 // How far the middle of the cloth hangs below a straight line.
@@ -97,29 +100,29 @@ fn Stance.back(self) -> Int {
   @y - if @legs is :crouching { 8 } else { 9 }
 }
 
-pub fn paint_lion(edit picture: Picture, pose: Pose) {
+pub fn paint_lion(edit picture: Picture, pose: Pose, palette: ColorSupport) {
   for stance in [pose.tail, pose.head] {
     picture.stamp(stance.x - 3, stance.y - 6, leg_sprite(stance.legs), paint_of)
   }
 
-  paint_cloth(edit picture, pose)
+  paint_cloth(edit picture, pose, cloth_paint(pose.strain, palette))
   picture.stamp(pose.tail.x + 2, pose.tail.back() - 3, tail_sprite(pose.is_wagging), paint_of)
   paint_head(edit picture, pose)
 }
 
-fn paint_cloth(edit picture: Picture, pose: Pose) {
+fn paint_cloth(edit picture: Picture, pose: Pose, paint: Paint) {
   from = pose.head.x + 1
   to = pose.tail.x - 1
   for x in from..to {
     along = F64(x - from) / F64(to - from)
     if cloth_top(pose, along) is some(top) {
-      paint_cloth_strip(edit picture, x, top, x - from, pose.strain)
+      paint_cloth_strip(edit picture, x, top, x - from, paint)
     }
   }
 
   // The rest lies on the tail dancer's back.
   for x in to..to + 5 {
-    paint_cloth_strip(edit picture, x, pose.tail.back(), x - from, pose.strain)
+    paint_cloth_strip(edit picture, x, pose.tail.back(), x - from, paint)
   }
 }
 
@@ -136,10 +139,10 @@ fn cloth_top(pose: Pose, along: F64) -> Int? {
 }
 
 // Paints one column of the cloth, with its share of the green scales and the white fringe.
-fn paint_cloth_strip(edit picture: Picture, x: Int, top: Int, along: Int, strain: Strain) {
-  picture.fill(x, top, 1, cloth_depth - 1, cloth_paint(strain))
+fn paint_cloth_strip(edit picture: Picture, x: Int, top: Int, along: Int, paint: Paint) {
+  picture.fill(x, top, 1, cloth_depth - 1, paint)
   if along % 4 == 1 { picture.dot(x, top + 1, trim) }
-  picture.dot(x, top + cloth_depth - 1, if along % 4 == 1 { cloth_paint(strain) } else { fur })
+  picture.dot(x, top + cloth_depth - 1, if along % 4 == 1 { paint } else { fur })
 }
 
 fn paint_head(edit picture: Picture, pose: Pose) {

@@ -9,7 +9,7 @@ fn pose_at(strain: Strain) -> Pose {
 // Returns the row and the paint of the cloth's top edge, halfway between the dancers.
 fn middle_of_cloth(pose: Pose) -> (Int, Paint)? {
   var picture = Picture.new(40, 20)
-  paint_lion(edit picture, pose)
+  paint_lion(edit picture, pose, :ansi256)
   for y in 0..picture.height {
     if picture.at(20, y) is some(paint) { return (y, paint) }
   }

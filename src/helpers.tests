@@ -49,7 +49,10 @@ pub fn readme_allows(lion: Lion, delay: Int) -> Bool {
 }
 
 // The first 16 paints, as xterm shows them.
-const xterm_colors: [Int] = [0x000000, 0xcd0000, 0x00cd00, 0xcdcd00, 0x0000ee, 0xcd00cd, 0x00cdcd, 0xe5e5e5, 0x7f7f7f, 0xff0000, 0x00ff00, 0xffff00, 0x5c5cff, 0xff00ff, 0x00ffff, 0xffffff]
+const xterm_colors: [Int] = [
+  0x000000, 0xcd0000, 0x00cd00, 0xcdcd00, 0x0000ee, 0xcd00cd, 0x00cdcd, 0xe5e5e5, 0x7f7f7f,
+  0xff0000, 0x00ff00, 0xffff00, 0x5c5cff, 0xff00ff, 0x00ffff, 0xffffff,
+]
 
 // How much light a paint gives, from 0 to 1, as the Web Content Accessibility Guidelines measure
 // it.

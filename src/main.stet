@@ -31,7 +31,7 @@ type State { game: Game, pictured: Game }
 fn show(edit state: State) {
   view.play(edit state.game)
   if Outbox.is_empty() { state.pictured = state.game }
-  view.draw(state.pictured)
+  view.draw(state.pictured, ScreenIo.palette())
 }
 
 fn run_view(game: Game) -> ui.Ending {

@@ -219,7 +219,7 @@ test "the same keys at the same times end in the same screen, however slow the t
 fn render(edit session: ui.Session, edit game: Game) -> tui.Frame {
   session.render((edit provider) => with ui.View = edit provider {
     view.play(edit game)
-    view.draw(game)
+    view.draw(game, :ansi256)
   })
 }
 

@@ -21,8 +21,6 @@ test "the poles, the sparks and the cloth stand out from all that can be behind 
   }
 
   for background in behind {
-    for paint in dance_paints {
-      expect stands_out(paint, background)
-    }
+    for paint in dance_paints { expect stands_out(paint, background) }
   }
 }

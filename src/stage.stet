@@ -1,5 +1,6 @@
 // Paints a performance from the side. The course runs from right to left, and the view follows the
 // lion's head.
+import colors { ColorSupport }
 import extra/tui { Frame }
 import ./costume { Legs, Pose, Stance, arch, paint_lion, pixels }
 import ./course { Course }
@@ -63,10 +64,10 @@ fn Camera.y(self, course: Course, slot: Int) -> Int {
   @lowest_pole_y - height * pixels_per_height_step
 }
 
-pub fn draw(edit frame: Frame, performance: Performance) {
+pub fn draw(edit frame: Frame, performance: Performance, palette: ColorSupport) {
   // The cloth is painted with the strain that decides a tear, until a win lets it go slack.
   claim paint_lion.calls.size == 1
-  claim before paint_lion(_, painted) {
+  claim before paint_lion(_, painted, _) {
     performance.lion.outcome == :won or painted.strain == performance.lion.strain()
   }
 
@@ -78,7 +79,7 @@ pub fn draw(edit frame: Frame, performance: Performance) {
   camera = Camera(picture, lion.head.position() - sprung_back)
 
   street.paint_lanterns(edit picture, scroll: camera.x(0))
-  paint_poles(edit picture, camera, lion.course)
+  paint_poles(edit picture, camera, lion.course, palette)
   street.paint_crowd(edit picture, camera.x(0), performance.tick, performance.crowd, has_won)
   street.paint_drum(edit picture, performance.tick)
 
@@ -88,25 +89,34 @@ pub fn draw(edit frame: Frame, performance: Performance) {
   }
 
   paint_lettuce(edit picture, camera, lion.course, is_taken: has_won)
-  paint_lion(edit picture, pose)
+  paint_lion(edit picture, pose, palette)
   if has_won {
     paint_feast(edit picture, pose.head, performance.ticks_since_end)
   }
 
   (rows, scroll) = (frame.rows.ceil_div(zoom), camera.x(0))
   picture.show(edit frame, zoom, (column, row) => {
+    // Of 16 colors, only black is dark enough to go behind the dance.
+    if palette is :ansi16 { return scenery.night }
     scenery.paint_at(performance.level, column / zoom, row / zoom, rows, scroll)
   })
 }
 
-fn paint_poles(edit picture: Picture, camera: Camera, course: Course) {
+// A pole's top, its lit side and its shaded side.
+table pole_paints(palette: ColorSupport) -> (Paint, Paint, Paint) {
+  :ansi16 => (14, 12, 12)
+  else    => (153, 67, 60)
+}
+
+fn paint_poles(edit picture: Picture, camera: Camera, course: Course, palette: ColorSupport) {
+  (top_paint, lit_paint, shaded_paint) = pole_paints(palette)
   for slot in 0..=course.last_pole() {
     if not course.has_pole(slot) { continue }
     x = camera.x(slot * units_per_slot)
     top = camera.y(course, slot)
-    picture.fill(x - 3, top, 6, 1, 153)
-    picture.fill(x - 1, top + 1, 1, picture.height - top, 67)
-    picture.fill(x, top + 1, 1, picture.height - top, 60)
+    picture.fill(x - 3, top, 6, 1, top_paint)
+    picture.fill(x - 1, top + 1, 1, picture.height - top, lit_paint)
+    picture.fill(x, top + 1, 1, picture.height - top, shaded_paint)
   }
 }
 

@@ -31,7 +31,7 @@ fn started(gaps: Str) -> Performance {
 // Returns the stage as it looks on a terminal of 80 by 24.
 fn seen(performance: Performance) -> Picture {
   var frame = Frame.new((80, 21))
-  draw(edit frame, performance)
+  draw(edit frame, performance, :ansi256)
   pixels_of(frame)
 }
 
@@ -238,7 +238,7 @@ test "a terminal with twice the room shows the same scene, twice as large" {
   var performance = started("=-"), frame = Frame.new((160, 42))
   performance.tap(:head, :long, 0s)
   performance.advance_to(600ms)
-  draw(edit frame, performance)
+  draw(edit frame, performance, :ansi256)
   (small, large) = (seen(performance), pixels_of(frame))
   for y in 0..large.height {
     for x in 0..large.width { expect large.at(x, y) == small.at(x / 2, y / 2) }
@@ -247,7 +247,11 @@ test "a terminal with twice the room shows the same scene, twice as large" {
 
 fn opening_frame(level: Level) -> Frame {
   var frame = Frame.new((80, 21))
-  draw(edit frame, Performance.new(:player, course_of("-=-"), level, applause: 0, now: 0s))
+  draw(
+    edit frame,
+    Performance.new(:player, course_of("-=-"), level, applause: 0, now: 0s),
+    :ansi256,
+  )
   frame
 }
 

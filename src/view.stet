@@ -1,4 +1,5 @@
 // What the screen shows, and what each key does.
+import colors { ColorSupport }
 import extra/term_ui as ui
 import extra/tui
 import ./captions
@@ -15,11 +16,11 @@ pub fn play(edit game: Game) {
   ui.on_event(event => handle(edit game, event))
 }
 
-pub fn draw(game: Game) {
-  ui.canvas(height: :fixed(1), (edit frame) => captions.draw_status(edit frame, game))
+pub fn draw(game: Game, palette: ColorSupport) {
+  ui.canvas(height: :fixed(1), (edit frame) => captions.draw_status(edit frame, game, palette))
   ui.canvas(height: :fixed(1), (edit frame) => captions.draw_message(edit frame, game))
   ui.canvas((edit frame) => {
-    stage.draw(edit frame, game.performance)
+    stage.draw(edit frame, game.performance, palette)
     captions.draw_too_soon(edit frame, game.performance)
     captions.draw_corner(edit frame, game)
   })

@@ -17,7 +17,7 @@ fn Player.frame(edit self) -> tui.Frame {
   edit game = @game
   @session.render((edit provider) => with ui.View = edit provider {
     play(edit game)
-    draw(game)
+    draw(game, :ansi256)
   })
 }
 
@@ -109,7 +109,7 @@ test "the stage on the screen is that of the dance as it is now" {
   for typed in [" ", "f", "", "j", "", "d", "", ""] {
     player.press(typed, then: 330ms)
     var frame = tui.Frame.new((80, 21))
-    stage.draw(edit frame, player.game.performance)
+    stage.draw(edit frame, player.game.performance, :ansi256)
     (screen, scene) = (pixels_of(player.frame()), pixels_of(frame))
 
     // The corner has the tail's place, and after a loss, the counts and the keys that rehearse.
@@ -682,7 +682,7 @@ const dance_paints: [Paint] = [220, 214, 208, 202, 196, 172, 160, 231, 29, 153, 
 
 fn Player.expect_nothing_hidden(edit self) {
   var frame = tui.Frame.new((80, 21))
-  stage.draw(edit frame, @game.performance)
+  stage.draw(edit frame, @game.performance, :ansi256)
   (screen, scene) = (pixels_of(@frame()), pixels_of(frame))
   for y in 0..scene.height {
     for x in 0..scene.width {
