@@ -353,3 +353,14 @@ test "in any colors, the poles, the cloth and the sparks stand out from the scen
     }
   }
 }
+
+test "with NO_COLOR, the lit keys are in brackets, and no color is sent" {
+  (until, keys) = each(
+    (0s, "HEAD  D  long [F] short               [J] short  K  long TAIL   Q quit"),
+    (beat * 5 / 2, "HEAD  D  long  F  short  on the beat  [J] short  K  long TAIL   Q quit"),
+  )
+
+  frame = seen_with(:unwanted, [(0s, " "), (beat, "f")], until)
+  expect frame.text().lines()[23] == " ".repeat(9) + keys
+  for runs in frame.runs() { expect runs.all(run => run.style == tui.Style {}) }
+}
