@@ -364,3 +364,23 @@ test "with NO_COLOR, the lit keys are in brackets, and no color is sent" {
   expect frame.text().lines()[23] == " ".repeat(9) + keys
   for runs in frame.runs() { expect runs.all(run => run.style == tui.Style {}) }
 }
+
+test "in any colors, two keys look alike just if both are lit or neither is" {
+  colors = each(Colors.all)
+  (words, lit) =
+    each(("_", "FJ"), ("f", "J"), ("fj fj fj fj fj", "DJ"), ("fj fj fj fj fj dj _", "FK"))
+
+  // Only the keys' row matters, and a low screen keeps this quick.
+  Terminal.rows = 3
+  dance(words)
+  row = cells_of(seen_with(colors, [], until: beat * (words.words().count() + 1)))[2]
+  looks = "DFJK".char_list().map(key => {
+    // HEAD has a D too, but further left.
+    at = row.find_last_where(cell => cell.0 == key) else panic("{key} isn't on the screen")
+    (lit.contains("{key}"), (row[at - 1], row[at].1, row[at + 1]))
+  })
+
+  for (is_lit, look) in looks {
+    for (is_other_lit, other) in looks { expect (look == other) == (is_lit == is_other_lit) }
+  }
+}
