@@ -30,6 +30,8 @@
     picture.
 16. The coach calls for the tail only when its tap is needed and would count, and meeting a deadline
     that it gives never tears the cloth.
+17. With 256 colors, 16 or none, I can see every pole on the stage, and tell a lit key from an unlit
+    one.
 
 ## Other rules
 - A tap in the last half beat of a leap is kept, and its leap still lands one or two beats after the

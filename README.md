@@ -7,7 +7,9 @@ from pole to pole in time with the drum, and take the lettuce that hangs beyond 
     tmp/main             # new courses each time
     tmp/main --seed 7    # the same courses each time
 
-It's made for a terminal of 80 by 24 or larger, with 256 colors.
+It's made for a terminal of 80 by 24 or larger, with 256 colors. With 16, as under `TERM=xterm`, it
+leaves out the skies and skylines. So it does with none, as under `NO_COLOR`, and there a lit key is in
+brackets, like `[F]`.
 
 If your terminal falls behind, as on a slow connection, the drum keeps its time and each key is still
 timed when it arrives. The picture skips to the present as soon as the terminal can take it.
@@ -153,7 +155,8 @@ overflow or a bad index that the compiler can't rule out is checked at run time.
   stage of twice that size shows the same scene. Other sizes are just tested not to crash.
 - **The look.** At 80 by 24, no text hides the lion, the poles' tops, the drum or the sparks. Any two
   levels' scenery differs, and has a contrast of 3 to 1 with the cloth, the sparks and the poles' tops
-  and lit sides. The screen names the keys that work.
+  and lit sides. The screen names the keys that work. With 16 colors or none, the poles, the cloth and
+  the sparks still stand out, and a lit key still differs from an unlit one.
 - **Whole dances of random taps,** whose leaps, counts, places, applause, envelopes and "too soon" are
   compared with a plain model. So are random visits to runs and rehearsals, with their marks and speeds.
 - **The tempo, the levels and the coaching,** including that the lit keys win a first course or any

@@ -133,22 +133,22 @@ table news_of(outcome: Outcome) -> Str {
 
 // Each hand's keys are on that hand's side. Between them, under the drum, is how the last landing
 // was timed.
-pub fn draw_keys(edit frame: Frame, performance: Performance) {
+pub fn draw_keys(edit frame: Frame, performance: Performance, palette: ColorSupport) {
   var line: List<Run> = [run("HEAD ", gold)]
-  line += key_label(performance, :head, :long) + key_label(performance, :head, :short)
+  for leap in [Leap.long, :short] { line += key_label(performance, :head, leap, palette) }
   line.push(timing_label(performance))
   line.push(run(" ", white))
-  line += key_label(performance, :tail, :short) + key_label(performance, :tail, :long)
+  for leap in [Leap.short, :long] { line += key_label(performance, :tail, leap, palette) }
   line.push(run("TAIL", gold))
   put_line(edit frame, [], line, [run("Q quit", gray)])
 }
 
-fn key_label(performance: Performance, half: Half, leap: Leap) -> List<Run> {
-  key = " {key_for(half, leap).upper_ascii()} "
+fn key_label(performance: Performance, half: Half, leap: Leap, palette: ColorSupport) -> List<Run> {
+  key = key_for(half, leap).upper_ascii()
   cap = if hint_for(performance, half) == leap {
-    run(key, night, gold)
+    run(if palette is :plain | :no_color { "[{key}]" } else { " {key} " }, night, gold)
   } else {
-    run(key, white, 238)
+    run(" {key} ", white, 238)
   }
 
   [cap, run(" {leap.name} ", gray)]

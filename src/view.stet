@@ -25,7 +25,10 @@ pub fn draw(game: Game, palette: ColorSupport) {
     captions.draw_corner(edit frame, game)
   })
 
-  ui.canvas(height: :fixed(1), (edit frame) => captions.draw_keys(edit frame, game.performance))
+  ui.canvas(
+    height: :fixed(1),
+    (edit frame) => captions.draw_keys(edit frame, game.performance, palette),
+  )
 }
 
 // Returns false if the game has no use for the event.
