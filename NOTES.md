@@ -1,15 +1,13 @@
 # Notes
 
 ## Open questions
-- **Should a win that lands off the beat bring the red envelope?** The ticket gives one to the landing
-  that wins, and all of its cases win on the beat. But an envelope is applause, and rules 7 and 12,
-  which the ticket doesn't name, give no applause off the beat. They're kept, so an early or late
-  winning landing still wins, but has no envelope. To pay it, both rules need an exception.
+None.
 
 ## Rules that must always hold
 1. Every course I'm given can be crossed, to the lettuce, without tearing the costume.
 2. When I tap with both hands together and one tap counts, so does the other, in either order, unless
-   its dancer already has a tap waiting or is the head bound for the lettuce.
+   its dancer already has a tap waiting or is the head bound for the lettuce. "Together" means that the taps
+   are a pair, as README.md defines one.
 3. A tap that counts makes exactly one leap, of the length that I asked for, with no more input. I
    never have to hold a key down.
 4. The strain that I see is the strain that tears: the cloth tears when it shows 100%, and only then.
@@ -52,6 +50,7 @@
   land" in place of "When both keys light".
 - At a wide gap, the tail may leave a moment before the head.
 - Height doesn't stretch the cloth. Strain comes from the distance along the course alone.
+- Alt with a dancing key is read as Esc and then that key, so it leaves a rehearsal.
 - Capital letters work too, so Caps Lock does no harm.
 - A long leap may skip over a pole.
 - The head can hang from the lettuce, and ignores taps there. The course is won once the tail stands

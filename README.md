@@ -38,17 +38,18 @@ Space or Enter starts, and Q quits. The lion faces left, so each half is on its 
     gaps follow each other.
   - **The tail must wait while it's high over a wide gap,** as it is when the head comes to another
     just one narrow gap later. By itself, its tap is too soon until the last half beat of its leap.
-- **Taps that you make together count together.** A tap is *too soon* if its dancer has more than half
-  a beat still to fly, and no tap waiting. It's ignored, unless it's in a pair with a tap that counts.
-  Then its dancer takes off on landing, for a full one or two beats. Two taps in a row are a *pair* if
-  they're from different hands, at most 190 ms apart, and the first isn't in a pair already.
-- **A tap pairs with the one before it, even a spare one.** So a spare tap can take the partner of a
-  good one. Tap D+J, a spare J 0.4 beats later, and F and then J at 0.6. The F pairs with the spare J
-  and both are ignored, while the last J counts alone.
+- **Taps that you make together count together, where "together" means a pair.** Two taps in a row
+  are a *pair* if they're from different hands, at most 190 ms apart, and the first isn't in a pair
+  already. A tap is *too soon* if its dancer has more than half a beat still to fly, and no tap
+  waiting. It's ignored, unless it's in a pair with a tap that counts. Then its dancer takes off on
+  landing, for a full one or two beats.
+- **Any tap just before yours can take your partner, even one that the course needed.** On level 1,
+  tap F on beat 1, J on 1.8, F on 2 and J on 2.05. The second F pairs with the J before it, so the
+  last J has no partner, and is too soon. A spare tap can take a partner in the same way.
 - **A dancer has one tap waiting at most,** and ignores any more. A head that's bound for the lettuce
   ignores all taps.
-- **An ignored tap costs nothing.** The screen says "too soon" above that hand's keys for a beat,
-  except for a head that's bound for the lettuce.
+- **An ignored tap costs nothing else.** The screen says "too soon" above that hand's keys for a
+  beat, except for a head that's bound for the lettuce.
 - **The lettuce is a long leap from the last pole.** Taking it leads to a longer, faster course. A
   tear or a fall ends the run.
 - **Win on the beat for the red envelope,** which adds 100 applause times the level, whatever your

@@ -305,6 +305,14 @@ test "a spare tap is forgiven if it has no partner that counts" {
   expect player.game.performance.crowd.streak == 2
 }
 
+test "a tap that the course needed can take the partner of the next, as README.md says" {
+  var player = Player()
+  player.dance_until([(0.0, " "), (1.0, "f"), (1.8, "j"), (2.0, "f"), (2.05, "j")], 2.05)
+  expect player.told_too_soon() == [Half.tail]
+  player.press("", then: 2 * beat)
+  expect player.slots() == (3, 1)
+}
+
 test "an ignored tap is called too soon for a beat, on its own side of any wide screen" {
   (key, half) = each(("f", Half.head), ("j", Half.tail))
   var player = Player(each((40, 12), (80, 24), (161, 47)))
