@@ -6,8 +6,8 @@ None.
 ## Rules that must always hold
 1. Every course I'm given can be crossed, to the lettuce, without tearing the costume.
 2. When I tap with both hands together and one tap counts, so does the other, in either order, unless
-   its dancer already has a tap waiting or is the head bound for the lettuce. "Together" means that the taps
-   are a pair, as README.md defines one.
+   its dancer already has a tap waiting or is the head bound for the lettuce. "Together" means that
+   the taps are a pair, as README.md defines one.
 3. A tap that counts makes exactly one leap, of the length that I asked for, with no more input. I
    never have to hold a key down.
 4. The strain that I see is the strain that tears: the cloth tears when it shows 100%, and only then.

@@ -7,8 +7,8 @@ from pole to pole in time with the drum, and take the lettuce that hangs beyond 
     tmp/main             # new courses each time
     tmp/main --seed 7    # the same courses each time
 
-It's made for a terminal of 80 by 24 or larger, with 256 colors. With 16, as under `TERM=xterm`, it
-leaves out the skies and skylines. So it does with none, as under `NO_COLOR`, and there a lit key is in
+It's made for a terminal of 80 by 24 or larger, with 256 colors. With 16, as under `TERM=xterm`, or
+with none, it leaves out the skies and skylines. With none, as under `NO_COLOR`, a lit key is in
 brackets, like `[F]`.
 
 If your terminal falls behind, as on a slow connection, the drum keeps its time and each key is still
@@ -162,7 +162,8 @@ overflow or a bad index that the compiler can't rule out is checked at run time.
   compared with a plain model. So are random visits to runs and rehearsals, with their marks and speeds.
 - **The tempo, the levels and the coaching,** including that the lit keys win a first course or any
   rehearsal at any pace, with the hands up to 60 ms apart. Throughout random, clumsy dances, meeting
-  any deadline that the coach gives keeps the cloth whole, and this page's advice crosses each wide gap.
+  any deadline that the coach gives keeps the cloth whole, and this page's advice crosses each wide
+  gap.
 - **The terminal:** reading keys, quitting, signals and putting the screen back. Random keys end in the
   same screen on a slow or stalled terminal as with none, and frames don't pile up during a stall.
 
