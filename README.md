@@ -77,6 +77,8 @@ rehearsal, tapping the moment they light with your hands far apart can tear the 
 | - and + (or =) | A rehearsal | Steps the drum through 50%, 75% and 100%, and begins a new attempt |
 | Esc | A rehearsal | Leaves for the title screen |
 
+Alt with a key is read as Esc and then that key, so it leaves a rehearsal.
+
 Each attempt begins with the tail on the *mark*, and the head on the next pole. On a fresh course, and
 after the lettuce, the mark is pole 1. A tear or a fall moves it to two poles before the tail's place,
 but never back, and R finds it in the same way. The speed is kept for later rehearsals, and runs are
