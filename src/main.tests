@@ -8,6 +8,8 @@ import extra/tui
 import ./helpers { pixels_of, stands_out }
 import ./keys { key_for }
 import ./picture { Paint }
+import ./playtests/player { Player, expect_shown }
+import ./playtests/script { beat, first_course, taps_in, time_of }
 import ./teacher { leap_from }
 
 with Env = FakeEnv.new(),
@@ -138,43 +140,37 @@ fn run_slowly(
   with Stdout = SlowTerminal { start, stall, bytes_per_second, recovers_at } { main() }
 }
 
-const beat = 625ms
-
-// Presses Space on beat 0, and then types one of these words on each beat. An _ does nothing.
-fn dance(words: Str) {
+// Starts a run as the program starts, and follows a script up to the beat `until`.
+fn dance(steps: Str, until: F64) {
   Stdin.after(0s, " ")
-  for index, word in words.words().list() { Stdin.after(beat * (index + 1), word) }
-}
-
-fn expect_shown(phrases: [Str]) {
-  screen = last_screen()
-  for phrase in phrases { expect screen.contains(phrase) }
+  for (beats, typed) in taps_in(steps, until) {
+    Stdin.after(time_of(beats, beats_per_minute: 96), typed)
+  }
 }
 
 test "two taps that are made together during a stall cross a wide gap" {
-  dance("fj fj fj fj fj dj _ f")
+  dance(first_course, until: 6.0)
+  Stdin.after(8 * beat, "f")
   Stdin.after(8 * beat + 60ms, "k")
   Stdin.after(11 * beat, "q")
   expect run_slowly(stall: (8 * beat - 150ms, 8 * beat + 460ms)) == 0
-  expect_shown(["Pole 8 of 16", "Applause 315 ", "Tap the lit keys"])
+  expect_shown(last_frame(), ["Pole 8 of 16", "Applause 315", "Tap the lit keys"])
 }
-
-const first_course = "fj fj fj fj fj dj _ fk _ fj fj fj fj dj _ fk _ fj dj"
 
 test "a course is won on a terminal that takes 30 KB a second" {
   set_time_limit(120s)
-  dance(first_course)
+  dance(first_course, until: 19.0)
   Stdin.after(23 * beat, "q")
   expect run_slowly(bytes_per_second: 30_000) == 0
-  expect_shown(["Applause 1285 ", "+100"])
+  expect_shown(last_frame(), ["Applause 1285", "+100"])
 }
 
 test "a course is won during a stall, and the win is shown within a second of its end" {
   set_time_limit(120s)
-  dance(first_course)
+  dance(first_course, until: 19.0)
   Stdin.after(23 * beat + 1s, "q")
   expect run_slowly(stall: (beat / 2, 23 * beat), bytes_per_second: each(none, some(30_000))) == 0
-  expect_shown(["Applause 1285 ", "+100"])
+  expect_shown(last_frame(), ["Applause 1285", "+100"])
 }
 
 // What a player can do at any moment. A digit begins a new dance, and Ctrl-L asks for a redraw.
@@ -195,32 +191,24 @@ test "the same keys at the same times end in the same screen, however slow the t
 ) {
   set_time_limit(120s)
 
-  // A small screen keeps this quick. The Session has no terminal to wait for.
+  // A small screen keeps this quick. The Player has no terminal to wait for.
   (Terminal.columns, Terminal.rows) = (40, 9)
-  var game = Game.new(7), session = ui.Session.new((40, 9)), now = 0s
+  var player = Player((40, 9)), now = 0s
   for index, (wait, act) in acts {
     keys = if index == 0 { "8" + act.keys } else { "{act.keys}" }
     now += 1ms * Int(wait)
     Stdin.after(now, keys)
-    session.advance(1ms * Int(wait))
-    session.send_keys(keys)
-    _ = render(edit session, edit game)
+    player.wait(1ms * Int(wait))
+    player.press(keys)
   }
 
   // The dance is shown as it is now, and not as it was when the terminal fell behind.
   Stdin.after(1610ms, "q")
-  session.advance(1600ms - now)
+  player.wait(1600ms - now)
   stall = (2ms * Int(stall_from), 2ms * Int(stall_from) + 3ms * Int(stall_for))
   speed = extra_speed.map(extra => 30_000 + 500 * Int(extra))
   expect run_slowly(stall, speed, recovers_at: 1300ms) == 0
-  expect last_screen().trim_end() == render(edit session, edit game).text().trim_end()
-}
-
-fn render(edit session: ui.Session, edit game: Game) -> tui.Frame {
-  session.render((edit provider) => with ui.View = edit provider {
-    view.play(edit game)
-    view.draw(game, :ansi256)
-  })
+  expect last_screen().trim_end() == player.frame().text().trim_end()
 }
 
 test "nothing piles up for a stalled terminal, however often it has to be redrawn" {
@@ -234,7 +222,7 @@ test "nothing piles up for a stalled terminal, however often it has to be redraw
   Stdin.after(5500ms, " ")
   Stdin.after(6040ms, "q")
   expect run_slowly(stall: (10ms, 6s)) == 0
-  expect_shown(["Pole 1 of 16", "Q quit"])
+  expect_shown(last_frame(), ["Pole 1 of 16", "Q quit"])
 
   // The screen is cleared for the first frame, and at most twice to catch up.
   expect Stdout.out.size < 40_000 and Stdout.out.utf8_lossy().count("\x1b[2J") <= 3
@@ -247,7 +235,7 @@ test "Ctrl-Z stops the drum at once, even if the terminal is stalled" {
   expect run_slowly(stall: (10ms, 3s)) == 0
 
   // The fake job is resumed a second after the stall. So the head has flown for 300 ms in all.
-  expect_shown([" 32%", "Q quit"])
+  expect_shown(last_frame(), ["32%", "Q quit"])
 }
 
 test "Q, Ctrl-C and SIGTERM each put a stalled terminal back" {
@@ -314,11 +302,9 @@ fn cells_of(frame: tui.Frame) -> List<List<(Char, tui.Style)>> {
 
 // Returns the frame that the view asks for in 256 colors, this long after the keys.
 fn asked_for(keys: Str, until: Duration) -> tui.Frame {
-  var game = Game.new(7), session = ui.Session.new((80, 24))
-  session.send_keys(keys)
-  _ = render(edit session, edit game)
-  session.advance(until)
-  render(edit session, edit game)
+  var player = Player()
+  player.press(keys, then: until)
+  player.frame()
 }
 
 test "in any colors, the poles, the cloth and the sparks stand out from the scenery beside them" {
@@ -367,13 +353,13 @@ test "with NO_COLOR, the lit keys are in brackets, and no color is sent" {
 
 test "in any colors, two keys look alike just if both are lit or neither is" {
   colors = each(Colors.all)
-  (words, lit) =
-    each(("_", "FJ"), ("f", "J"), ("fj fj fj fj fj", "DJ"), ("fj fj fj fj fj dj _", "FK"))
+  (steps, last_beat, lit) =
+    each(("", 1, "FJ"), ("1:f", 1, "J"), (first_course, 5, "DJ"), (first_course, 7, "FK"))
 
   // Only the keys' row matters, and a low screen keeps this quick.
   Terminal.rows = 3
-  dance(words)
-  row = cells_of(seen_with(colors, [], until: beat * (words.words().count() + 1)))[2]
+  dance(steps, until: F64(last_beat))
+  row = cells_of(seen_with(colors, [], until: beat * (last_beat + 1)))[2]
   looks = "DFJK".char_list().map(key => {
     // HEAD has a D too, but further left.
     at = row.find_last_where(cell => cell.0 == key) else panic("{key} isn't on the screen")

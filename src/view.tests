@@ -1,61 +1,10 @@
-// A Session runs the view with no terminal.
 import ./course { Height }
 import ./helpers { pixels_of, readme_allows }
 import ./lion { Half }
 import ./picture { Paint }
+import ./playtests/player { Player }
+import ./playtests/script { beat, first_course }
 import ./teacher { leap_from }
-
-type Player { game: Game, session: ui.Session }
-
-fn Player.new(size: (Int, Int) = (80, 24)) -> Player {
-  var player = Player { game: Game.new(7), session: ui.Session.new(size) }
-  _ = player.frame()
-  player
-}
-
-fn Player.frame(edit self) -> tui.Frame {
-  edit game = @game
-  @session.render((edit provider) => with ui.View = edit provider {
-    play(edit game)
-    draw(game, :ansi256)
-  })
-}
-
-// Types the keys all at once, and lets time pass.
-fn Player.press(edit self, typed: Str, then: Duration = 0s) {
-  @session.send_keys(typed, uses_alt: false)
-  _ = @frame()
-  @session.advance(then)
-  _ = @frame()
-}
-
-fn Player.slots(self) -> (Int, Int) {
-  (@game.performance.lion.head.slot, @game.performance.lion.tail.slot)
-}
-
-// Returns the keys in the bottom row that are on gold.
-fn Player.lit_keys(edit self) -> Text {
-  rows = @frame().runs()
-  rows[rows.size - 1]
-    .filter(run => run.style.background == :numbered(220))
-    .map(run => "{run.text.trim()}")
-    .join("")
-}
-
-// Returns the hands on whose side of the screen it says "too soon".
-fn Player.told_too_soon(edit self) -> List<Half> {
-  frame = @frame()
-  Half.all.filter(half => frame.text().lines().any(line => {
-    cells = line.char_list()
-    side = if half is :head {
-      cells.first_items(frame.columns / 2)
-    } else {
-      cells[min(frame.columns / 2, cells.size)..]
-    }
-
-    side.map(cell => "{cell}").join("").contains("too soon")
-  }))
-}
 
 test "each key launches its own dancer, and no other key does" {
   (typed, slots) = each(("f", (2, 0)), ("d", (3, 0)), ("j", (1, 1)), ("k", (1, 2)), ("x", (1, 0)))
@@ -90,7 +39,7 @@ test "the meter shows the lion's own strain, and is full just when the cloth tea
   var player = Player()
   player.press(" d")
   for _ in 0..60 {
-    player.press("", then: 25ms)
+    player.wait(25ms)
     screen = player.frame().text()
     lion = player.game.performance.lion
     expect screen.contains(" {lion.strain()}%")
@@ -192,7 +141,7 @@ test "the screen catches up with the drum every 25 ms" {
   var player = Player()
   player.press(" ")
   for frame in 1..=25 {
-    player.press("", then: 25ms)
+    player.wait(25ms)
     expect player.game.performance.tick == 4 * frame
   }
 }
@@ -206,7 +155,7 @@ test "the first screen says how to play" {
 
 test "the title screen doesn't show the demonstration's level and applause as the player's" {
   var player = Player()
-  player.press("", then: 5s)
+  player.wait(5s)
   screen = player.frame().text()
   expect player.game.performance.crowd.applause > 0
   expect screen.contains("Demonstration") and screen.contains("Best 0")
@@ -224,19 +173,15 @@ test "each landing says how it was timed" {
 
 test "the whole demonstration can be drawn, from its first leap to its feast" {
   var player = Player(each((1, 1), (20, 6), (80, 24), (161, 47)))
-  for _ in 0..60 { player.press("", then: 370ms) }
+  for _ in 0..60 { player.wait(370ms) }
   expect player.game.is_demonstration()
 }
 
-// On the first course of seed 7, this starts the dance at beat 0, makes five short leaps and leaps
-// the wide gap on beat 6. It stops there.
+// Starts the first run, and stops on beat 6, as the head leaps the first wide gap.
 fn Player.approach(edit self) {
-  @press(" ", then: beat)
-  for _ in 1..=5 { @press("fj", then: beat) }
-  @press("dj")
+  @press(" ")
+  @dance(first_course, until: 6.0)
 }
-
-const beat = 625ms
 
 // Expects that the lion has just landed past the first wide gap, with every landing applauded.
 fn Player.expect_crossed(edit self) {
@@ -250,7 +195,7 @@ fn Player.expect_crossed(edit self) {
 test "both hands count on the beat after the head leaps a wide gap" {
   var player = Player()
   player.approach()
-  player.press("", then: beat)
+  player.wait(beat)
   player.press(each("fk", "kf"), then: 2 * beat)
   player.expect_crossed()
 }
@@ -259,25 +204,25 @@ test "the hands can be 100 ms apart there, in either order" {
   (wait, first, second) = each((beat - 100ms, "f", "k"), (beat, "k", "f"))
   var player = Player()
   player.approach()
-  player.press("", then: wait)
+  player.wait(wait)
   player.press(first, then: 100ms)
   expect player.told_too_soon() == if first == "f" { [Half.head] } else { [] }
   player.press(second)
   expect player.told_too_soon() == []
-  player.press("", then: beat * 3 / 2 - wait - 100ms)
+  player.wait(beat * 3 / 2 - wait - 100ms)
   expect player.told_too_soon() == []
-  player.press("", then: beat * 3 / 2)
+  player.wait(beat * 3 / 2)
   player.expect_crossed()
 }
 
 test "taps that are half a beat apart aren't a pair" {
   var player = Player()
   player.approach()
-  player.press("", then: beat / 2)
+  player.wait(beat / 2)
   player.press("f", then: beat / 2)
   player.press("k")
   expect player.told_too_soon() == [Half.head]
-  player.press("", then: 2 * beat)
+  player.wait(2 * beat)
   screen = player.frame().text()
   expect screen.contains("The tail ran into the head") and screen.contains("Applause 210 ")
 }
@@ -285,11 +230,11 @@ test "taps that are half a beat apart aren't a pair" {
 test "a dancer who has a tap waiting ignores another" {
   var player = Player()
   player.approach()
-  player.press("", then: beat)
+  player.wait(beat)
   player.press("fk", then: beat * 9 / 10)
   player.press("f")
   expect player.told_too_soon() == [Half.head]
-  player.press("", then: beat * 11 / 10)
+  player.wait(beat * 11 / 10)
   player.expect_crossed()
 }
 
@@ -300,16 +245,17 @@ test "a spare tap is forgiven if it has no partner that counts" {
   player.press("fj", then: wait)
   player.press(spare)
   expect player.told_too_soon() == Half.all.first_items(hands)
-  player.press("", then: 3 * beat)
+  player.wait(3 * beat)
   expect player.slots() == (2, 1) and player.frame().text().contains("Applause 20 ")
   expect player.game.performance.crowd.streak == 2
 }
 
 test "a tap that the course needed can take the partner of the next, as README.md says" {
   var player = Player()
-  player.dance_until([(0.0, " "), (1.0, "f"), (1.8, "j"), (2.0, "f"), (2.05, "j")], 2.05)
+  player.press(" ")
+  player.dance("1:f 1.8:j 2:f 2.05:j", until: 2.05)
   expect player.told_too_soon() == [Half.tail]
-  player.press("", then: 2 * beat)
+  player.wait(2 * beat)
   expect player.slots() == (3, 1)
 }
 
@@ -319,7 +265,7 @@ test "an ignored tap is called too soon for a beat, on its own side of any wide 
   player.press(" fj", then: 200ms)
   player.press(key, then: beat - 25ms)
   expect player.told_too_soon() == [half]
-  player.press("", then: 25ms)
+  player.wait(25ms)
   expect player.told_too_soon() == []
 }
 
@@ -347,7 +293,7 @@ test "too soon is shown after the first level, but not for the lettuce or betwee
   player.press("f")
   expect player.game.performance.lion.is_bound_for_lettuce(:head) and player.told_too_soon() == []
 
-  player.press("", then: 2 * beat)
+  player.wait(2 * beat)
   player.press("jj")
   expect player.game.performance.lion.outcome == :won and player.told_too_soon() == []
 
@@ -355,46 +301,12 @@ test "too soon is shown after the first level, but not for the lettuce or betwee
   expect player.game.performance.level == 2 and player.told_too_soon() == [Half.head]
 }
 
-// Expects each of these somewhere on the screen, as whole words.
-fn Player.expect_shown(edit self, phrases: [Str]) {
-  screen = @frame().text().replace("\n", " ") + " "
-  for phrase in phrases { expect screen.contains(" {phrase} ") }
-}
-
-// Makes each tap on its beat, counted from now, and then waits for two beats more.
-fn Player.dance(edit self, taps: [(F64, Str)], beat_time: Duration = beat) {
-  var now = 0s
-  for (beats, typed) in taps {
-    due = beat_time * ((100.0 * beats).round().to_int() else panic("it isn't a number")) / 100
-    @press("", then: due - now)
-    @press(typed)
-    now = due
-  }
-
-  @press("", then: 2 * beat_time)
-}
-
-// On the first course of seed 7, the head leaps the first wide gap alone.
-fn Player.lose_run(edit self) {
-  @press(" ")
-  @dance([(1.0, "fj"), (2.0, "fj"), (3.0, "fj"), (4.0, "fj"), (5.0, "fj"), (6.0, "d")])
-}
-
 test "the tail's place is shown from the start, and moves as the tail lands" {
   var player = Player()
   player.press(" fj", then: beat - 25ms)
   player.expect_shown(["Pole 1 of 16"])
-  player.press("", then: 25ms)
+  player.wait(25ms)
   player.expect_shown(["Pole 2 of 16"])
-}
-
-// Returns the early, on the beat and late counts on the screen, for the head and then the tail.
-fn Player.counts(edit self) -> List<Int> {
-  screen = @frame().text()
-  lines = screen.lines()
-  top = lines.find_where(line => line.contains("early  on the beat  late")) else return []
-  expect lines[top + 1].starts_with(" Head ") and lines[top + 2].starts_with(" Tail ")
-  lines[top + 1..top + 3].flat_map(line => line.words().filter_map(word => word.to_int()))
 }
 
 test "the tail's place and the counts stay on the screen after a tear, until the player moves on" {
@@ -410,7 +322,7 @@ test "the tail's place and the counts stay on the screen after a tear, until the
 test "each hand's landings are counted as early, on the beat or late" {
   var player = Player()
   player.press(" ")
-  player.dance([(1.0, "f"), (1.3, "j"), (2.7, "f"), (3.0, "j"), (5.0, "j")])
+  player.dance("1:f 1.3:j 2.7:f 3:j 5:j", until: 7.0)
   player.expect_shown(["The tail ran into the head,", "Applause 20", "Pole 3 of 16"])
   expect player.counts() == [1, 1, 0, 0, 1, 1]
 }
@@ -440,7 +352,8 @@ test "the counts are of one course alone" {
   expect player.game.performance.level == 2 and player.counts() == [0, 0, 0, 0, 0, 0]
 }
 
-const run_up: List<(F64, Str)> = [(1.0, "fj"), (2.0, "fj"), (3.0, "dj")]
+// From the mark that `lose_run` leaves, this goes as far as the head's leap over the wide gap.
+const run_up = "1-2:fj 3:dj"
 
 fn Player.course(self) -> List<Height?> { @game.performance.lion.course.slots }
 
@@ -456,7 +369,7 @@ test "R rehearses the lost course, from two poles before the tail's place" {
 test "R begins at pole 1 after an early fall" {
   var player = Player()
   player.press(" ")
-  player.dance([(1.0, "f"), (1.3, "j"), (2.7, "f"), (3.0, "j"), (5.0, "j")])
+  player.dance("1:f 1.3:j 2.7:f 3:j 5:j", until: 7.0)
   player.press("r")
   player.expect_shown(["Rehearsal  Level 1", "Pole 1 of 16"])
 }
@@ -477,20 +390,7 @@ test "the lettuce ends an attempt, and leads back to pole 1 of the same course" 
   player.lose_run()
   player.press("r")
   course = player.course()
-  player.dance(
-    run_up + [
-      (5.0, "fk"),
-      (7.0, "fj"),
-      (8.0, "fj"),
-      (9.0, "fj"),
-      (10.0, "fj"),
-      (11.0, "dj"),
-      (13.0, "fk"),
-      (15.0, "fj"),
-      (16.0, "dj"),
-    ]
-  )
-
+  player.dance("{run_up} 5:fk 7-10:fj 11:dj 13:fk 15:fj 16:dj", until: 18.0)
   player.expect_shown(["The lion has the lettuce!", "Applause 910", "Pole 16 of 16"])
   expect player.counts() == [0, 12, 0, 0, 12, 0]
   player.press(each(" ", "\r"))
@@ -504,18 +404,18 @@ test "a fall moves the mark on, even to a wide gap, and never back" {
   var player = Player()
   player.lose_run()
   player.press("r")
-  player.dance(run_up + [(5.0, "fk"), (7.0, "fj"), (9.0, "j")])
+  player.dance("{run_up} 5:fk 7:fj 9:j", until: 11.0)
   player.expect_shown(["The tail ran into the head,", "Applause 185", "Pole 9 of 16"])
   player.press(" ")
   player.expect_shown(["Pole 7 of 16", "66%"])
   expect player.lit_keys() == "FK"
 
-  player.dance([(1.0, "f")])
+  player.dance("1:f", until: 3.0)
   player.expect_shown(["The cloth tore!"])
   expect player.counts() == [0, 0, 0, 0, 0, 0]
   player.press(" ")
   player.expect_shown(["Pole 7 of 16"])
-  player.dance([(1.0, "fk")])
+  player.dance("1:fk", until: 3.0)
   player.expect_shown(["Applause 35", "Pole 8 of 16", "0%"])
 }
 
@@ -603,10 +503,8 @@ const slow_beat = 1250ms
 
 // Dances the run-up at half speed, and then taps K on beat 4, with F this long before it.
 fn Player.hurry_head(edit self, ahead: Duration) {
-  @press("", then: slow_beat)
-  @press("fj", then: slow_beat)
-  @press("fj", then: slow_beat)
-  @press("dj", then: slow_beat - ahead)
+  @dance(run_up, until: 3.0)
+  @wait(slow_beat - ahead)
   @press("f", then: ahead)
   @press("k")
 }
@@ -618,16 +516,16 @@ test "a slower drum has longer beats, but a pair is still 190 ms" {
   player.expect_shown(["Speed 50%"])
   player.hurry_head(150ms)
   expect player.told_too_soon() == []
-  player.press("", then: 2 * slow_beat - 25ms)
+  player.wait(2 * slow_beat - 25ms)
   player.expect_shown(["Applause 75"])
-  player.press("", then: 25ms)
+  player.wait(25ms)
   player.expect_shown(["Applause 145"])
 
   player.press("+-")
   player.expect_shown(["Speed 50%", "Pole 4 of 16", "Applause 0"])
   player.hurry_head(250ms)
   expect player.told_too_soon() == [Half.head]
-  player.press("", then: 2 * slow_beat)
+  player.wait(2 * slow_beat)
   player.expect_shown(["The tail ran into the head,", "Applause 75"])
   player.press(" ")
   player.expect_shown(["Speed 50%", "Pole 5 of 16"])
@@ -637,7 +535,7 @@ test "a change of speed after a fall or a win begins at the mark that it left" {
   var player = Player()
   player.lose_run()
   player.press("r")
-  player.dance(run_up + [(5.0, "fk"), (7.0, "fj"), (9.0, "j")])
+  player.dance("{run_up} 5:fk 7:fj 9:j", until: 11.0)
   player.press("-")
   player.expect_shown(["Speed 75%", "Pole 7 of 16"])
   player.follow_lit_keys()
@@ -648,7 +546,7 @@ test "a change of speed after a fall or a win begins at the mark that it left" {
 // Listens to the drum for a minute, and returns how many beats it made.
 fn Player.tempo(edit self) -> Int {
   before = @game.performance.tick
-  @press("", then: 1m)
+  @wait(1m)
   (@game.performance.tick - before) / 100
 }
 
@@ -713,7 +611,7 @@ test "at 80 by 24, no text hides the dance, from the first leap to the end of a 
   player.press(each("d", "k"))
   for _ in 0..8 {
     player.expect_nothing_hidden()
-    player.press("", then: 400ms)
+    player.wait(400ms)
   }
 }
 
@@ -726,7 +624,7 @@ test "the longest course can be rehearsed to the lettuce at any speed, with noth
   }
 
   // This is after the head has sprung back, and before the confetti.
-  player.press("", then: 800ms)
+  player.wait(800ms)
   player.expect_nothing_hidden()
   player.expect_shown(["The lion has the lettuce!", "Pole 44 of 44"])
   counts = player.counts()
@@ -757,20 +655,12 @@ test "a Best of five digits still fits on the title screen" {
   player.expect_shown(["Demonstration", "Strain", "Best {best}"])
 }
 
-// On the first course of seed 7, this puts the head on the last pole. It stops on beat 19.
+// Starts the first run, and stops on beat 19, with the head on the last pole.
 fn Player.reach_last_pole(edit self) {
-  @press(" ", then: beat)
-  for typed in "fj fj fj fj fj dj _ fk _ fj fj fj fj dj _ fk _ fj".words() {
-    @press(if typed == "_" { "" } else { typed }, then: beat)
-  }
-
+  @press(" ")
+  @dance(first_course, until: 18.0)
+  @wait_until(19.0)
   @expect_shown(["Applause 1010"])
-}
-
-// Returns the line under the meter.
-fn Player.message(edit self) -> Text {
-  screen = @frame().text()
-  screen.lines()[1].trim()
 }
 
 fn Player.expect_no_envelope(edit self) { expect not @frame().text().contains("envelope") }
@@ -781,7 +671,7 @@ test "the winning landing brings one red envelope, which is announced until the 
   player.press("dj", then: beat)
   player.expect_shown(["Applause 1060"])
   player.expect_no_envelope()
-  player.press("", then: beat)
+  player.wait(beat)
   for typed in ["fj", "d", "dk", ""] {
     player.expect_shown(["Applause 1285", "Best 1285"])
     expect player.message() == "The lion has the lettuce! Red envelope: +100  Space: next course"
@@ -827,7 +717,7 @@ test "the envelope carries over to the next course, which has a larger one of it
 test "the envelope needs no streak" {
   var player = Player()
   player.reach_last_pole()
-  player.press("", then: 6 * beat)
+  player.wait(6 * beat)
   expect player.game.performance.crowd.streak == 0
   player.press("dj", then: 2 * beat)
   player.expect_shown(["Applause 1145", "Red envelope: +100"])
@@ -842,14 +732,14 @@ test "a head that hangs from the lettuce has no envelope until the tail lands" {
   player.expect_no_envelope()
 
   // The first frame after beat 21.1.
-  player.press("", then: 75ms)
+  player.wait(75ms)
   player.expect_shown(["Applause 1285", "Red envelope: +100"])
 }
 
 test "a win that lands off the beat has no envelope, and says none" {
   var player = Player()
   player.reach_last_pole()
-  player.dance([(0.0, "d"), (each(1.2, 1.4), "j")])
+  player.dance(each("19:d 20.2:j", "19:d 20.4:j"), until: 22.4)
   player.expect_shown(["Applause 1135", "Best 1135"])
   expect player.message() == "The lion has the lettuce! Good fortune to all!  Space: next course"
 }
@@ -857,8 +747,7 @@ test "a win that lands off the beat has no envelope, and says none" {
 // The head reaches the lettuce, and then the tail leaps where there's no pole.
 fn Player.fall_at_lettuce(edit self) {
   @reach_last_pole()
-  @dance([(0.0, "d"), (0.3, "k")])
-  @press("", then: beat)
+  @dance("19:d 19.3:k", until: 22.3)
 }
 
 test "a course that's lost with the head on the lettuce pays no envelope" {
@@ -874,7 +763,7 @@ test "a slow attempt from a late mark has the whole envelope, which doesn't reac
   player.press("r")
   player.expect_shown(["Pole 13 of 16"])
   player.press("--")
-  player.dance([(1.0, "fk"), (3.0, "fj"), (4.0, "dj")], slow_beat)
+  player.dance("1:fk 3:fj 4:dj", until: 6.0)
   player.expect_shown(["Applause 190", "Red envelope: +100  Space: another attempt"])
   player.press(" ")
   player.expect_shown(["Pole 1 of 16", "Applause 0"])
@@ -897,39 +786,14 @@ test "the longest announcement fits in 80 columns, and the demonstration makes n
   player.expect_no_envelope()
 }
 
-// Makes the taps that are due by the beat `until`, in a dance that began when the program did, and
-// stops on that beat.
-fn Player.dance_until(edit self, taps: [(F64, Str)], until: F64) {
-  var now = 0s
-  for (beats, typed) in taps.filter(tap => tap.0 <= until) + [(until, "")] {
-    ticks = (100.0 * beats).round().to_int() else panic("it isn't a number")
-    due = 1ms * (600 * ticks).ceil_div(@game.performance.beats_per_minute())
-    @press("", then: due - now)
-    @press(typed)
-    now = due
-  }
-}
-
 // On the first rehearsal of level 3, the head lands before a wide gap on beat 15. The tail is in
 // the air over another until beat 16.
-const to_second_wide_gap: List<(F64, Str)> = [
-  (1.0, "fj"),
-  (2.0, "fj"),
-  (3.0, "fj"),
-  (4.0, "fj"),
-  (5.0, "dj"),
-  (7.0, "fk"),
-  (9.0, "fj"),
-  (10.0, "fj"),
-  (11.0, "fj"),
-  (12.0, "dj"),
-  (14.0, "fk"),
-]
+const to_second_wide_gap = "1-4:fj 5:dj 7:fk 9-11:fj 12:dj 14:fk"
 
-fn rehearsed(taps: [(F64, Str)], until: F64, start: Str = "3") -> Player {
+fn rehearsed(taps: Str, until: F64, start: Str = "3") -> Player {
   var player = Player()
   player.press(start)
-  player.dance_until(to_second_wide_gap + taps, until)
+  player.dance("{to_second_wide_gap} {taps}", until)
   player
 }
 
@@ -944,49 +808,48 @@ test "the coach says to wait for a tail that's high over a wide gap, and then ca
     (15.85, "", astride_words),
   )
 
-  var player = rehearsed([(15.0, "d"), (15.7, "j")], until, each("3", "3--"))
+  var player = rehearsed("15:d 15.7:j", until, each("3", "3--"))
   expect player.message() == words and player.lit_keys() == lit
 }
 
 test "a tail that waits for its key crosses, and so does one that goes with the head" {
   (tail_at, applause) = each((15.7, 725), (15.0, 840))
-  var player = rehearsed([(15.0, "d"), (tail_at, "j")], until: 18.0)
+  var player = rehearsed("15:d {tail_at}:j", until: 18.0)
   expect player.game.performance.lion.outcome is none
   player.expect_shown(["Pole 13 of 24", "Applause {applause}"])
 }
 
 test "the coach doesn't call for a tail whose tap has counted with the head's" {
-  var player = rehearsed([(15.0, "dj")], until: 15.0)
+  var player = rehearsed("15:dj", until: 15.0)
   while player.game.performance.tick <= 1600 {
     expect player.message() == astride_words
-    player.press("", then: 25ms)
+    player.wait(25ms)
   }
 }
 
 test "the coach says to bring the tail up, unless its tap is waiting" {
   var waiting = Player(), behind = Player()
-  waiting.dance_until([(0.0, " "), (1.0, "f"), (1.2, "j"), (1.6, "fj")], 2.1)
+  waiting.press(" ")
+  waiting.dance("1:f 1.2:j 1.6:fj", until: 2.1)
   expect waiting.game.performance.lion.tail.early_tap is not none
   expect waiting.message().starts_with("Tap the lit keys")
 
-  behind.dance_until([(0.0, " "), (1.0, "f")], 2.1)
+  behind.press(" ")
+  behind.dance("1:f", until: 2.1)
   expect behind.message() == "Bring the tail up." and behind.lit_keys() == "J"
 }
 
 test "a tail that's astride a wide gap crosses if it follows within half a beat" {
-  var player = rehearsed([(16.0, "dj"), (18.0, "d"), (18.4, "k")], until: 21.0)
+  var player = rehearsed("16:dj 18:d 18.4:k", until: 21.0)
   expect player.game.performance.lion.outcome is none
   player.expect_shown(["Pole 14 of 24"])
 }
 
 test "README.md's advice allows neither a tail that's too late astride, nor one that's too soon" {
-  cases: List<(List<(F64, Str)>, F64, Int, Str, Str)> = [
-    ([(16.0, "dj")], 18.0, 60, "k", "Pole 13 of 24"),
-    ([], 15.0, 42, "j", "Pole 12 of 24"),
-  ]
+  (earlier, head_at, delay, tail_key, place) =
+    each(("16:dj", 18.0, 60, "k", "Pole 13 of 24"), ("", 15.0, 42, "j", "Pole 12 of 24"))
 
-  (earlier, head_at, delay, tail_key, place) = cases[each(0..2)]
-  taps = earlier + [(head_at, "d"), (head_at + F64(delay) / 100.0, tail_key)]
+  taps = "{earlier} {head_at}:d {head_at + F64(delay) / 100.0}:{tail_key}"
   var player = rehearsed(taps, until: 21.0)
   player.expect_shown(["The cloth tore!", place])
   expect not readme_allows(rehearsed(earlier, head_at).game.performance.lion, delay)
