@@ -48,6 +48,10 @@ pub fn readme_allows(lion: Lion, delay: Int) -> Bool {
   delay <= if advice.contains("a beat") { 100 } else { 49 }
 }
 
+// These have to stand out from the scenery: a pole's top and its lit side, a spark, and the cloth
+// from gold to red. They're written out, so that they share no mistake with the game's own.
+pub const contrasting_paints: [Paint] = [153, 67, 227, 220, 214, 208, 202, 196]
+
 // The first 16 paints, as xterm shows them.
 const xterm_colors: [Int] = [
   0x000000, 0xcd0000, 0x00cd00, 0xcdcd00, 0x0000ee, 0xcd00cd, 0x00cdcd, 0xe5e5e5, 0x7f7f7f,

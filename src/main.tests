@@ -5,9 +5,8 @@ import system { FakeEnv, FakeLog, FakeStdin, FakeStdout }
 import tasks
 import unix { FakeTerminal }
 import extra/tui
-import ./helpers { pixels_of, stands_out }
+import ./helpers { contrasting_paints, pixels_of, stands_out }
 import ./keys { key_for }
-import ./picture { Paint }
 import ./playtests/player { Player, expect_shown }
 import ./playtests/script { beat, first_course, taps_in, time_of }
 import ./teacher { leap_from }
@@ -288,9 +287,6 @@ test "with 16 colors, the cloth and the meter are yellow at 0%, and red at 66%" 
   expect List.filled_by(18, y => picture.at(50, 12 + y)).has(paint)
 }
 
-// In 256 colors, these are a pole's top and its lit side, a spark, and the cloth from gold to red.
-const dance_paints: [Paint] = [153, 67, 227, 220, 214, 208, 202, 196]
-
 // Returns each cell's character and style, row by row.
 fn cells_of(frame: tui.Frame) -> List<List<(Char, tui.Style)>> {
   frame.runs().map(runs => {
@@ -327,7 +323,7 @@ test "in any colors, the poles, the cloth and the sparks stand out from the scen
   seen = if colors is :full | :sixteen { some(pixels_of(frame)) } else { none }
   for y in 4..46 {
     for x in 1..79 {
-      if not (asked.at(x, y) is some(wanted) and dance_paints.has(wanted)) { continue }
+      if not (asked.at(x, y) is some(wanted) and contrasting_paints.has(wanted)) { continue }
 
       // The scenery is made of blank cells, so with no color, anything else shows against it.
       expect cells[y / 2][x].0 != ' '

@@ -1,12 +1,9 @@
-import ./helpers { stands_out }
+import ./helpers { contrasting_paints, stands_out }
 
 test "every row of a skyline is as long as the first, so that it repeats with no seam" {
   skyline = scene_at(each(1..=8)).skyline
   expect skyline.all(row => row.size == skyline[0].size)
 }
-
-// A pole's top and its lit side, a spark, and the cloth from gold to red.
-const dance_paints: [Paint] = [153, 67, 227, 220, 214, 208, 202, 196]
 
 test "the poles, the sparks and the cloth stand out from all that can be behind them" {
   level = each(1..=8)
@@ -21,6 +18,6 @@ test "the poles, the sparks and the cloth stand out from all that can be behind 
   }
 
   for background in behind {
-    for paint in dance_paints { expect stands_out(paint, background) }
+    for paint in contrasting_paints { expect stands_out(paint, background) }
   }
 }

@@ -60,6 +60,14 @@ pub fn Player.lose_run(edit self) {
   @dance("6:d", until: 8.0)
 }
 
+// Presses the lit keys on every second beat, until the dance ends.
+pub fn Player.follow_lit_keys(edit self) {
+  for _ in 0..44 {
+    if @game.performance.lion.outcome is not none { return }
+    @press(@lit_keys(), then: 1m * 2 / @game.performance.beats_per_minute())
+  }
+}
+
 pub fn Player.slots(self) -> (Int, Int) {
   (@game.performance.lion.head.slot, @game.performance.lion.tail.slot)
 }
