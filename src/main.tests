@@ -86,6 +86,16 @@ test "an arrow key, which begins with Esc, doesn't leave a rehearsal" {
   expect main() == 0 and last_screen().contains("Speed 75%")
 }
 
+test "Alt with a dancing key leaves a rehearsal" {
+  frame = seen_with(:full, [(0s, "1"), (beat, "fj"), (2 * beat, "\x1bf")], until: 3 * beat)
+  expect_shown(frame, ["Demonstration", "Space: start"])
+}
+
+test "in a run, Alt with a dancing key is just that key's tap" {
+  frame = seen_with(:full, [(0s, " "), (beat, "\x1bf")], until: 3 * beat)
+  expect_shown(frame, ["66%", "Applause 10", "Bring the tail up."])
+}
+
 test "Ctrl-C isn't a success" {
   run_as_written()
   Stdin.after(1s, "\x03")
@@ -102,6 +112,12 @@ test "the terminal is put back after SIGTERM" {
 test "it says so if there's no terminal" {
   Terminal.attached = false
   expect main() == 1 and Log.lines.any(line => line.contains("can't use the terminal"))
+}
+
+test "a seed that isn't an integer is refused, and the game doesn't start" {
+  Env.arguments = ["--seed", "lion"]
+  expect main() == 2 and Stdout.out.is_empty()
+  expect Log.lines == ["liondance: --seed has to be an integer (see --help)"]
 }
 
 // A terminal that takes no output during its stall, and has a limited speed until it recovers.
@@ -264,6 +280,10 @@ fn seen_with(colors: Colors, typed: [(Duration, Str)], until: Duration) -> tui.F
   last_frame()
 }
 
+fn meter_shows(frame: tui.Frame, strain: Str, paint: u8) -> Bool {
+  frame.runs()[0].any(run => run.text.contains(strain) and run.style.color == :numbered(paint))
+}
+
 test "with 16 colors, a pole differs from the sky beside it" {
   screen = each("", "1", "2", "3", "4", "5", "6", "7", "8")
   picture = pixels_of(seen_with(:sixteen, [(0s, screen)], until: 0s))
@@ -279,12 +299,18 @@ test "with 16 colors, the cloth and the meter are yellow at 0%, and red at 66%" 
   level = "{each(1..=8)}"
   frame = seen_with(:sixteen, [(0s, level), (beat, "f")], until)
   picture = pixels_of(frame)
-  expect frame.runs()[0].any(run => {
-    run.text.contains(strain) and run.style.color == :numbered(paint)
-  })
+  expect meter_shows(frame, strain, paint)
 
   // Nothing but the cloth is in this column, between the lanterns and the poles.
   expect List.filled_by(18, y => picture.at(50, 12 + y)).has(paint)
+}
+
+test "with 16 colors, the meter is yellow at 44%, and red at 45%" {
+  (until, strain, paint) = each((2075ms, " 44%", u8(11)), (2100ms, " 45%", u8(9)))
+
+  // At half speed, this tap is on beat 1.
+  frame = seen_with(:sixteen, [(0s, "1--"), (2 * beat, "f")], until)
+  expect meter_shows(frame, strain, paint)
 }
 
 // Returns each cell's character and style, row by row.
@@ -345,6 +371,15 @@ test "with NO_COLOR, the lit keys are in brackets, and no color is sent" {
   frame = seen_with(:unwanted, [(0s, " "), (beat, "f")], until)
   expect frame.text().lines()[23] == " ".repeat(9) + keys
   for runs in frame.runs() { expect runs.all(run => run.style == tui.Style {}) }
+}
+
+test "with NO_COLOR, the second level has no advice, and no key in brackets" {
+  set_time_limit(120s)
+  dance(first_course, until: 19.0)
+  frame = seen_with(:unwanted, [(22 * beat, " ")], until: 22 * beat)
+  expect_shown(frame, ["Level 2  Best 1285", "Applause 1285 ×1", "Pole 1 of 20"])
+  screen = frame.text()
+  expect screen.lines()[1].is_blank() and not screen.contains("[")
 }
 
 test "in any colors, two keys look alike just if both are lit or neither is" {

@@ -10,10 +10,30 @@ test "each landing says how it was timed" {
   expect player.frame().text().contains(word)
 }
 
+test "the word on a landing goes within a beat, and the keys' labels stay where they are" {
+  (until, keys) = each(
+    (2.6, "HEAD  D  long  F  short  on the beat   J  short  K  long TAIL   Q quit"),
+    (2.9, "HEAD  D  long  F  short                J  short  K  long TAIL   Q quit"),
+  )
+
+  var player = Player()
+  player.press(" ")
+  player.dance("1:fj", until)
+  expect player.frame().text().lines()[23] == " ".repeat(9) + keys
+}
+
 test "a landing on the beat shows as applause" {
   var player = Player()
   player.press(" fj", then: 1s)
   expect player.frame().text().contains("Applause 20 ×1")
+}
+
+test "the multiplier rises after six landings, and drops after four beats with none" {
+  (until, score) = each((3.5, "40 ×1"), (4.5, "60 ×2"), (7.5, "60 ×2"), (8.5, "60 ×1"))
+  var player = Player()
+  player.press(" ")
+  player.dance("1-3:fj", until)
+  expect player.frame().text().lines()[0].contains("Applause {score}")
 }
 
 test "the best applause stays on the screen in the next run" {

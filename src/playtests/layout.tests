@@ -95,6 +95,23 @@ test "a Best of five digits still fits on the title screen" {
   player.expect_shown(["Demonstration", "Strain", "Best {best}"])
 }
 
+test "a narrow top line has only the meter, and the rest comes back when there's room" {
+  var player = Player((60, 20))
+  player.press(" ")
+  player.dance("1:f", until: 3.0)
+  meter = "Strain ██████████░░░░░░  66%"
+  expect player.frame().text().lines()[0].trim() == meter
+  player.expect_shown(["Bring the tail up.", "Pole 1 of 16"])
+
+  player.session.resize((80, 24))
+  screen = player.frame().text()
+  for shown in ["Level 1  Best 10", meter, "Applause 10 ×1"] {
+    expect screen.lines()[0].contains(shown)
+  }
+
+  player.expect_shown(["Bring the tail up.", "Pole 1 of 16"])
+}
+
 test "any keys can be pressed on a screen of any size" (
   columns: u8,
   rows: u8,
