@@ -1,8 +1,8 @@
 // The help that a player gets on the first level of a run, and in every rehearsal.
-import ./dancer { Dancer, Leap }
+import ./course { pole_after }
+import ./dancer { Leap }
 import ./lion { Half, Lion }
 import ./performance { Performance }
-import ./teacher { leap_from }
 
 // Returns the leap whose key is lit for this dancer, if any.
 pub fn hint_for(performance: Performance, half: Half) -> Leap? {
@@ -18,7 +18,7 @@ pub fn hint_for(performance: Performance, half: Half) -> Leap? {
 // while the other couldn't would trip or tear.
 fn is_due(lion: Lion, half: Half) -> Bool {
   if not lion.dancer(half).is_ready() { return false }
-  tail_next = lion.tail.slot + leap_from(lion.course, lion.tail.slot).slots
+  tail_next = lion.course.next_pole(lion.tail.slot)
   if lion.head.slot > tail_next { return half is :tail }
   if lion.head.slot < tail_next { return half is :head }
 
@@ -37,7 +37,7 @@ fn next_leap(performance: Performance, half: Half) -> Leap? {
 
   slot = lion.dancer(half).slot
   goal = if half is :head { lion.course.lettuce() } else { lion.course.last_pole() }
-  if slot < goal { leap_from(lion.course, slot) } else { none }
+  if slot < goal { lion.course.leap_from(slot) } else { none }
 }
 
 const tail_call = "Bring the tail up."
@@ -51,12 +51,12 @@ pub fn advice(performance: Performance) -> Str {
   }
 
   lion = performance.lion
-  (head, tail) = (bound_for(lion.head), bound_for(lion.tail))
+  (head, tail) = (lion.head.bound_for(), lion.tail.bound_for())
   if not is_coached(performance) or tail >= lion.course.last_pole() { return "" }
 
-  tail_leap = leap_from(lion.course, tail)
+  tail_leap = lion.course.leap_from(tail)
   is_tail_lit = hint_for(performance, :tail) is not none
-  if head > tail + tail_leap.slots {
+  if head > lion.course.next_pole(tail) {
     if not is_tail_lit { return "Wait for the tail's key to light, then tap it." }
     return if head - tail > 2 and not tears_in_hurry(lion) { urgent_tail_call } else { tail_call }
   }
@@ -70,7 +70,7 @@ pub fn advice(performance: Performance) -> Str {
     }
   }
 
-  if leap_from(lion.course, head) is :long {
+  if lion.course.leap_from(head) is :long {
     return if is_tail_lit and lion.course.has_pole(tail) {
       "Wide gap! Leap long, and bring the tail within a beat."
     } else {
@@ -80,9 +80,6 @@ pub fn advice(performance: Performance) -> Str {
 
   "Tap the lit keys on the drumbeat, together or the head first."
 }
-
-// The advice is about the next tap, so a leap that's waiting is as good as made.
-fn bound_for(dancer: Dancer) -> Int { dancer.slot + (dancer.early_tap?.leap.slots else 0) }
 
 // A head that was tapped early hurries to make up the time, and no tail can keep up with it. This
 // says whether the cloth would tear meanwhile, in which case the tail doesn't have until the tear.
@@ -100,13 +97,12 @@ fn lights_too_soon(take lion: Lion) -> Bool {
     _ = lion.tick()
   }
 
-  lion.tap(:head, leap_from(lion.course, lion.head.slot))
+  lion.tap(:head, lion.course.leap_from(lion.head.slot))
   while lion.outcome is none and lion.tail.is_airborne() { _ = lion.tick() }
   lion.outcome == :torn
 }
 
 // With no more taps, the head will stop beyond the tail's next pole.
 spec fn is_tail_left_behind(lion: Lion) -> Bool {
-  tail = lion.tail.destination()
-  lion.head.destination() > tail + if lion.course.has_pole(tail + 1) { 1 } else { 2 }
+  lion.head.destination() > pole_after(lion.course, lion.tail.destination())
 }

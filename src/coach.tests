@@ -145,7 +145,7 @@ fn resting_slot(take dancer: Dancer) -> Int {
 }
 
 fn right_leap(lion: Lion, half: Half) -> Leap {
-  leap_from(lion.course, resting_slot(lion.dancer(half)))
+  lion.course.leap_from(resting_slot(lion.dancer(half)))
 }
 
 // Returns moments from a dance by a player who picks the right leaps, but at any time and with

@@ -1,5 +1,6 @@
 // A course is a row of evenly spaced slots. Most hold a pole, and an empty one makes a wide gap.
 import random
+import ./dancer { Leap }
 
 // In steps above the lowest pole.
 pub type Height = Int where 0 <= it <= 4
@@ -40,6 +41,19 @@ pub fn Course.pole_count(self) -> Size { @pole_number(@last_pole()) }
 pub spec fn Course.can_begin_at(self, slot: Int) -> Bool { @has_pole(slot) and slot < @last_pole() }
 
 pub fn Course.lettuce(self) -> Int { @last_pole() + slots_to_lettuce }
+
+// Returns the leap from this pole to the next one, or to the lettuce.
+pub fn Course.leap_from(self, slot: Int) -> Leap {
+  if @has_pole(slot + 1) { :short } else { :long }
+}
+
+// Returns the slot of the pole after this one. After the last, that's the lettuce's.
+pub fn Course.next_pole(self, slot: Int) -> Int { slot + @leap_from(slot).slots }
+
+// Claims use this in place of `next_pole`, so that they share no mistake with it.
+pub spec fn pole_after(course: Course, slot: Int) -> Int {
+  if course.has_pole(slot + 1) { slot + 1 } else { slot + 2 }
+}
 
 // Courses get longer and have more wide gaps up to this level.
 pub const top_level = 8

@@ -19,6 +19,12 @@ test "the lettuce hangs beyond the last pole" {
   expect course.has_pole(slot) == [0, 1, 2, 4].has(slot)
 }
 
+test "the next pole is a short or a long leap away, and the lettuce comes after the last" {
+  course = course_of("-=")
+  (slot, leap, next) = each((1, Leap.short, 2), (2, Leap.long, 4), (4, Leap.long, 6))
+  expect course.leap_from(slot) == leap and course.next_pole(slot) == next
+}
+
 test "poles are numbered from 1, and gaps aren't" {
   course = course_of("-==-")
   expect [0, 1, 2, 4, 6, 7].map(slot => course.pole_number(slot)) == [1, 2, 3, 4, 5, 6]

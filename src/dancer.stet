@@ -39,6 +39,9 @@ pub fn Dancer.units_to_go(self) -> Int { @ticks_to_land + @lag }
 
 pub fn Dancer.position(self) -> Int { @slot * units_per_slot - @units_to_go() }
 
+// Returns the slot where the dancer will stop. That's past `slot` if a tap is waiting.
+pub fn Dancer.bound_for(self) -> Int { @slot + (@early_tap?.leap.slots else 0) }
+
 // Says whether a tap would count now, with no partner.
 pub fn Dancer.is_ready(self) -> Bool { @ticks_to_land <= early_tap_ticks and @early_tap is none }
 
@@ -92,6 +95,7 @@ pub fn Dancer.fly(edit self) -> Leap? {
 }
 
 // The slot where the dancer will stop if there are no more taps. A tap counts if it moves this.
+// Claims use it in place of `bound_for`, so that they share no mistake with that.
 pub spec fn Dancer.destination(self) -> Int {
   if @early_tap is some(tap) { @slot + tap.leap.slots } else { @slot }
 }

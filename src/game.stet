@@ -9,7 +9,7 @@ import ./dancer { Leap, ticks_per_beat }
 import ./lion { Half, Lion }
 import ./performance { Performance, has_tapped, has_waited, is_later }
 import ./rehearsal { Rehearsal, Request, Speed, Step, follows_mark, next_mark, speed_after }
-import ./teacher { is_poised, leap_from }
+import ./teacher { is_poised }
 
 const demonstration_level = 2
 const demonstration_encore_ticks = 8 * ticks_per_beat

@@ -1,7 +1,6 @@
 import ./course { Height }
 import ./keys { request_for }
 import ./lion { Outcome }
-import ./teacher { leap_from }
 
 fn started() -> Game {
   var game = Game.new(7)
@@ -13,7 +12,7 @@ fn started() -> Game {
 fn Game.dance_well(edit self, edit now: Duration) {
   while @performance.lion.outcome is none {
     for half in Half.all {
-      @tap(half, leap_from(@performance.lion.course, @performance.lion.dancer(half).slot), now)
+      @tap(half, @performance.lion.course.leap_from(@performance.lion.dancer(half).slot), now)
     }
 
     now += 15s

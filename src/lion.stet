@@ -49,8 +49,8 @@ pub fn Lion.new(take course: Course, mark: Size = 0) -> Lion {
   proved require course.can_begin_at(mark)
   claim result.outcome is none
 
-  next_pole = if course.has_pole(mark + 1) { mark + 1 } else { mark + 2 }
-  Lion { course, head: Dancer.new(next_pole), tail: Dancer.new(mark), place: mark }
+  head = Dancer.new(course.next_pole(mark))
+  Lion { course, head, tail: Dancer.new(mark), place: mark }
 }
 
 pub fn Lion.dancer(self, half: Half) -> Dancer {
@@ -90,8 +90,7 @@ fn has_missed(course: Course, dancer: Dancer) -> Bool {
 pub fn Lion.is_bound_for_lettuce(self, half: Half) -> Bool {
   claim result == (half is :head and @head.destination() == @course.lettuce())
 
-  waiting_slots = if @head.early_tap is some(tap) { tap.leap.slots } else { 0 }
-  half is :head and @head.slot + waiting_slots == @course.lettuce()
+  half is :head and @head.bound_for() == @course.lettuce()
 }
 
 // What a tap does by itself. One that's too soon can still count with a partner.

@@ -9,7 +9,6 @@ import ./helpers { contrasting_paints, pixels_of, stands_out }
 import ./keys { key_for }
 import ./playtests/player { Player, expect_shown }
 import ./playtests/script { beat, first_course, taps_in, time_of }
-import ./teacher { leap_from }
 
 with Env = FakeEnv.new(),
   Log = FakeLog.new(),
@@ -51,7 +50,7 @@ test "a whole course is danced to the lettuce, with the hands a little apart" {
   head_delay = each(0ms, 10ms, 40ms)
   while head < course.lettuce() {
     now += 1250ms
-    (head_leap, tail_leap) = (leap_from(course, head), leap_from(course, tail))
+    (head_leap, tail_leap) = (course.leap_from(head), course.leap_from(tail))
     Stdin.after(now + head_delay, "{key_for(:head, head_leap)}")
     Stdin.after(now + 10ms, "{key_for(:tail, tail_leap)}")
     (head, tail) = (head + head_leap.slots, head)

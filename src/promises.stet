@@ -209,5 +209,5 @@ fn make_move(edit game: Game, move: Move) {
 }
 
 fn Game.next_leap(self, half: Half) -> Leap {
-  leap_from(@performance.lion.course, @performance.lion.dancer(half).slot)
+  @performance.lion.course.leap_from(@performance.lion.dancer(half).slot)
 }

@@ -1,18 +1,13 @@
 // A dancer who makes no mistakes. It's the proof that every course can be crossed.
-import ./course { Course }
+import ./course { Course, pole_after }
 import ./dancer { Leap, is_unhurried, units_per_slot }
 import ./lion { Half, Lion }
-
-// Returns the leap from this pole to the next one, or to the lettuce.
-pub fn leap_from(course: Course, slot: Int) -> Leap {
-  if course.has_pole(slot + 1) { :short } else { :long }
-}
 
 // Whenever both dancers are standing, each leaps to its next pole.
 pub fn lead(edit lion: Lion) {
   if lion.head.is_airborne() or lion.tail.is_airborne() { return }
-  lion.tap(:head, leap_from(lion.course, lion.head.slot))
-  lion.tap(:tail, leap_from(lion.course, lion.tail.slot))
+  lion.tap(:head, lion.course.leap_from(lion.head.slot))
+  lion.tap(:tail, lion.course.leap_from(lion.tail.slot))
 }
 
 // Dances the course from the mark on, with the same taps and ticks that a player has.
@@ -51,7 +46,7 @@ fn dance_one_tick(edit lion: Lion) {
 // The dancers are bound for neighboring poles, and are from one to two slots apart.
 pub spec fn is_in_step(lion: Lion) -> Bool {
   lion.course.has_pole(lion.tail.slot)
-    and lion.head.slot == lion.tail.slot + leap_from(lion.course, lion.tail.slot).slots
+    and lion.head.slot == pole_after(lion.course, lion.tail.slot)
     and units_per_slot <= lion.span() <= 2 * units_per_slot
     and is_unhurried(lion.head)
     and is_unhurried(lion.tail)

@@ -17,7 +17,7 @@ test "a player who taps up to a fifth of a beat off can cross without stopping" 
   // Each hand aims to tap on the beat that its dancer lands on, so about half the taps are early.
   var taps = Map<(Int, Half), Leap>(), slot = 0
   while slot < course.lettuce() {
-    leap = leap_from(course, slot)
+    leap = course.leap_from(slot)
     if slot > 0 {
       taps[(slot * ticks_per_beat + rng.between(-20, 20), :head)] = leap
     }

@@ -1,6 +1,5 @@
 // A win on the beat brings one red envelope, and the screen announces it.
 import ../keys
-import ../teacher { leap_from }
 import ./player { Player }
 import ./script { beat, first_course }
 
@@ -26,7 +25,7 @@ fn Player.dance_nonstop(edit self) -> Int {
   while @game.performance.lion.outcome is none {
     @expect_no_envelope()
     lion = @game.performance.lion
-    (head, tail) = (leap_from(lion.course, lion.head.slot), leap_from(lion.course, lion.tail.slot))
+    (head, tail) = (lion.course.leap_from(lion.head.slot), lion.course.leap_from(lion.tail.slot))
     for slots in [min(head.slots, tail.slots), max(head.slots, tail.slots)] {
       earned += (if slots == 1 { 10 } else { 25 }) * min(1 + landings / 6, 5)
       landings += 1

@@ -3,7 +3,6 @@ import extra/tui
 import ../lion { Half }
 import ../picture { Paint }
 import ../stage
-import ../teacher { leap_from }
 import ../helpers { pixels_of }
 import ./player { Player }
 import ./script { beat }
@@ -78,7 +77,7 @@ test "a Best of five digits still fits on the title screen" {
     for _ in 0..44 {
       lion = player.game.performance.lion
       for half in Half.all {
-        player.game.tap(half, leap_from(lion.course, lion.dancer(half).slot), now)
+        player.game.tap(half, lion.course.leap_from(lion.dancer(half).slot), now)
       }
 
       now += 2m / player.game.performance.beats_per_minute()
