@@ -16,6 +16,10 @@ pub fn hint_for(performance: Performance, half: Half) -> Leap? {
 
 // A dancer who has been left behind goes alone. Otherwise they go together, since one who leapt
 // while the other couldn't would trip or tear.
+//
+// A lit key may be pressed this instant, so this goes by `slot`, which has only the leaps that have
+// begun. A tap that's waiting hasn't closed any distance yet, and the other dancer mustn't leap as
+// if it had.
 fn is_due(lion: Lion, half: Half) -> Bool {
   if not lion.dancer(half).is_ready() { return false }
   tail_next = lion.course.next_pole(lion.tail.slot)
@@ -40,45 +44,62 @@ fn next_leap(performance: Performance, half: Half) -> Leap? {
   if slot < goal { lion.course.leap_from(slot) } else { none }
 }
 
-const tail_call = "Bring the tail up."
-const urgent_tail_call = "Now the tail, before the cloth tears!"
+// The dancers can stand this many slots apart. The cloth tears at two and a half, so a head that's
+// bound any further ahead tears it unless the tail follows.
+const longest_stand = 2
 
+table Advice     | words: Str {
+  nothing        | ""
+  keep_time      | "Tap the lit keys on the drumbeat, together or the head first."
+  wait_for_tail  | "Wait for the tail's key to light, then tap it."
+  bring_tail     | "Bring the tail up."
+  hurry_tail     | "Now the tail, before the cloth tears!"
+  head_alone     | "Wide gap! Leap long with the head."
+  head_then_tail | "Wide gap! Leap long, and bring the tail within a beat."
+  head_with_tail | "Wide gap! Leap long when both keys light, and tap them at once."
+  both_when_lit  | "The tail has a wide gap to cross. When both keys light, tap them at once."
+  let_both_land  | "The tail has a wide gap to cross. Let both land, then tap both keys at once."
+}
+
+// Returns the coach's line, which is empty if there's nothing to say.
 pub fn advice(performance: Performance) -> Str {
   // The tail is called for only if its tap would count, and the taps so far leave it behind.
-  claim if result == tail_call or result == urgent_tail_call {
+  claim if result == Advice.bring_tail.words or result == Advice.hurry_tail.words {
     is_tail_left_behind(performance.lion)
       and every now: Duration { performance.is_ready(:tail, now) }
   }
 
+  choose_advice(performance).words
+}
+
+// Advice is about the next tap, which may be some way off. So unlike `is_due`, this goes by where
+// the dancers are bound for, and never asks again for a tap that's waiting.
+fn choose_advice(performance: Performance) -> Advice {
   lion = performance.lion
+  course = lion.course
   (head, tail) = (lion.head.bound_for(), lion.tail.bound_for())
-  if not is_coached(performance) or tail >= lion.course.last_pole() { return "" }
+  if not is_coached(performance) or tail >= course.last_pole() { return :nothing }
 
-  tail_leap = lion.course.leap_from(tail)
   is_tail_lit = hint_for(performance, :tail) is not none
-  if head > lion.course.next_pole(tail) {
-    if not is_tail_lit { return "Wait for the tail's key to light, then tap it." }
-    return if head - tail > 2 and not tears_in_hurry(lion) { urgent_tail_call } else { tail_call }
+  if head > course.next_pole(tail) {
+    if not is_tail_lit { return :wait_for_tail }
+    will_tear = head - tail > longest_stand
+    return if will_tear and not tears_in_hurry(lion) { :hurry_tail } else { :bring_tail }
   }
 
-  if tail_leap is :long {
-    if head == tail { return "Wide gap! Leap long with the head." }
-    return if lights_too_soon(lion) {
-      "The tail has a wide gap to cross. Let both land, then tap both keys at once."
-    } else {
-      "The tail has a wide gap to cross. When both keys light, tap them at once."
-    }
+  if course.leap_from(tail) is :long {
+    if head == tail { return :head_alone }
+    return if lights_too_soon(lion) { :let_both_land } else { :both_when_lit }
   }
 
-  if lion.course.leap_from(head) is :long {
-    return if is_tail_lit and lion.course.has_pole(tail) {
-      "Wide gap! Leap long, and bring the tail within a beat."
-    } else {
-      "Wide gap! Leap long when both keys light, and tap them at once."
-    }
+  if course.leap_from(head) is :long {
+    // A tail that's bound for an empty slot is a short leap from a pole too. But it's about to
+    // fall, so it can't be promised a beat.
+    has_beat_to_follow = is_tail_lit and course.has_pole(tail)
+    return if has_beat_to_follow { :head_then_tail } else { :head_with_tail }
   }
 
-  "Tap the lit keys on the drumbeat, together or the head first."
+  :keep_time
 }
 
 // A head that was tapped early hurries to make up the time, and no tail can keep up with it. This
