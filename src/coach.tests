@@ -92,14 +92,29 @@ test "the coach doesn't say that the tail has until the head lands" {
   expect performance.lion.head.is_airborne() and performance.lion.outcome == :torn
 }
 
-// Says whether the tail still has time, by the deadline that these words of advice give.
-fn is_in_time(words: Str, lion: Lion, ticks_since_head: Int) -> Bool {
-  if words.contains("within a beat") { return ticks_since_head <= 100 }
-  if words.contains("before the cloth tears") { return lion.outcome != :torn }
-  if words.contains("at once") { return ticks_since_head <= 20 }
+// How long a player who reads the coach's words would take the tail to have.
+type Deadline = within_a_beat | before_the_tear | at_once_when_lit | at_once_when_landed
 
-  // With no deadline, a player would take the head's landing for one.
-  lion.head.is_airborne()
+fn deadline_in(words: Str) -> Deadline? {
+  if words.contains("within a beat") { return :within_a_beat }
+  if words.contains("before the cloth tears") { return :before_the_tear }
+  if not words.contains("at once") { return none }
+  if words.contains("land") { :at_once_when_landed } else { :at_once_when_lit }
+}
+
+const beat_ticks = 100
+
+// "At once" means as a pair. At the fastest tempo, a pair's taps can be this far apart.
+const at_once_ticks = 49
+
+fn is_in_time(deadline: Deadline?, lion: Lion, ticks_since_head: Int) -> Bool {
+  match deadline {
+    some(:within_a_beat) => ticks_since_head <= beat_ticks
+    some(:before_the_tear) => lion.outcome != :torn
+    some(:at_once_when_lit | :at_once_when_landed) => ticks_since_head <= at_once_ticks
+    // With no deadline, a player would take the head's landing for one.
+    none => lion.head.is_airborne()
+  }
 }
 
 test "a tail that meets the coach's deadline is safe" {
@@ -121,7 +136,7 @@ test "a tail that meets the coach's deadline is safe" {
   ticks = each(0..200)
   now = 5001ms + 6250us * ticks
   performance.advance_to(now)
-  if not is_in_time(words, performance.lion, ticks) { return }
+  if not is_in_time(deadline_in(words), performance.lion, ticks) { return }
   performance.tap(:tail, tail_leap, now)
   performance.advance_to(10s)
   expect performance.lion.outcome is none | some(:won)
@@ -225,6 +240,15 @@ fn after_tail_dawdles(take lion: Lion) -> Lion {
   lion
 }
 
+// Waits until both dancers are as the coach said, and then taps both hands at once.
+fn expect_whole_at_once(take lion: Lion, may_go: fn(Dancer) -> Bool) {
+  lion.wait_for_both(may_go)
+
+  // The taps so far may end the dance before the moment that the coach named.
+  if lion.outcome is not none { return }
+  for delay in [0, at_once_ticks] { expect after_both_leap(lion, delay).outcome != :torn }
+}
+
 test "whenever the coach gives a deadline, meeting it keeps the cloth whole" (
   seed: Int,
   level: Level,
@@ -232,26 +256,16 @@ test "whenever the coach gives a deadline, meeting it keeps the cloth whole" (
 ) {
   set_time_limit(120s)
   for performance in clumsy_moments(seed, level, speed) {
-    words = advice(performance)
-    var lion = performance.lion
-    if words.contains("within a beat") {
-      across = resting_slot(lion.head)
-      for delay in [0, 25, 50, 75, 100] {
+    lion = performance.lion
+    deadline = deadline_in(advice(performance)) else continue
+    match deadline {
+      :within_a_beat => for delay in 0..=beat_ticks by 25 {
         after = after_both_leap(lion, delay)
-        expect after.outcome is none | some(:won) and after.place == across
+        expect after.outcome is none | some(:won) and after.place == resting_slot(lion.head)
       }
-    } else if words.contains("before the cloth tears") {
-      expect after_tail_dawdles(lion).outcome != :torn
-    } else if words.contains("at once") {
-      lion.wait_for_both(dancer => {
-        if words.contains("land") { not dancer.is_airborne() } else { dancer.is_ready() }
-      })
-
-      // The taps so far may end the dance before the moment that the coach named.
-      if lion.outcome is not none { continue }
-
-      // At the fastest tempo, a pair's taps can be 49 ticks apart.
-      for delay in [0, 49] { expect after_both_leap(lion, delay).outcome != :torn }
+      :before_the_tear => expect after_tail_dawdles(lion).outcome != :torn
+      :at_once_when_lit => expect_whole_at_once(lion, dancer => dancer.is_ready())
+      :at_once_when_landed => expect_whole_at_once(lion, dancer => not dancer.is_airborne())
     }
   }
 }
