@@ -29,9 +29,14 @@ Space or Enter starts, and Q quits. The lion faces left, so each half is on its 
   apart.
 - **Keep the dancers one or two gaps apart.** The cloth tears at two and a half, which the meter
   shows as 100%. At under half a gap, the tail trips over the head.
-- **At a wide gap, let both dancers land on neighboring poles, and then tap both hands at once,** at
-  most 190 ms apart. Do that for the head's leap over it, and again for the tail's. It's safe at every
-  wide gap, and for the leap to the lettuce.
+
+<!-- The tests follow the next paragraph, and fail if it changes. Edit src/readme.tests to match. -->
+<!-- tested advice -->
+**At a wide gap, let both dancers land on neighboring poles, and then tap both hands at once,** at
+most 190 ms apart. Do that for the head's leap over it, and again for the tail's. It's safe at every
+wide gap, and for the leap to the lettuce.
+<!-- end of tested advice -->
+
 - **If the head goes first, the tail can't wait for it to land.** From a stand one narrow gap apart,
   the tail has a beat to follow. But there are two places where that fails:
   - **The tail has under half a beat when the lion is astride a wide gap,** as it is where two wide

@@ -1,7 +1,8 @@
 import random
 import ./course { Level, lay_out }
 import ./dancer { Dancer }
-import ./helpers { course_of, readme_allows }
+import ./helpers { course_of }
+import ./readme { advised_ticks, readme_allows }
 import ./rehearsal { Rehearsal, Speed }
 
 test "the coach talks the player over a wide gap" {
@@ -307,7 +308,7 @@ test "README.md's advice crosses every wide gap, whatever came before it" (
     (head, tail) = (resting_slot(lion.head), resting_slot(lion.tail))
     are_neighbors = head == tail + right_leap(lion, :tail).slots and lion.course.has_pole(head)
     if not are_neighbors or Half.all.all(half => right_leap(lion, half) is :short) { continue }
-    for delay in [0, 25, 49, 75, 100].filter(ticks => readme_allows(lion, ticks)) {
+    for delay in [0, 25, advised_ticks, 75, 100].filter(ticks => readme_allows(lion, ticks)) {
       after = after_both_leap(lion, delay)
       expect after.outcome is none | some(:won) and after.place == head
     }

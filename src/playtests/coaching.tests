@@ -1,6 +1,6 @@
 // The lit keys and the coach's words, as they reach the screen. coach.tests tries them on random
 // dances.
-import ../helpers { readme_allows }
+import ../readme { readme_allows }
 import ./player { Player }
 
 // On the first rehearsal of level 3, the head lands before a wide gap on beat 15. The tail is in
