@@ -1,13 +1,12 @@
 // The lines of text above and below the stage.
-import colors { ColorSupport }
 import extra/tui { Frame, Run, Style }
-import ./costume { cloth_paint }
 import ./coach { advice, hint_for }
 import ./crowd { Crowd, Tally, timing_at }
 import ./dancer { Leap, ticks_per_beat }
 import ./game { Game }
 import ./keys { key_for }
 import ./lion { Half, Lion, Outcome, Strain, tearing_strain }
+import ./palette { Palette }
 import ./performance { Performance }
 import ./picture { Paint }
 import ./rehearsal { Request }
@@ -41,7 +40,7 @@ fn put_line(edit frame: Frame, left: [Run], middle: [Run], right: [Run]) {
   frame.put_row(max(0, (frame.columns - tui.row_width(middle)) / 2), 0, middle)
 }
 
-pub fn draw_status(edit frame: Frame, game: Game, palette: ColorSupport) {
+pub fn draw_status(edit frame: Frame, game: Game, palette: Palette) {
   // Until a win there's always a meter, and it's given the strain that decides a tear.
   claim if game.performance.lion.outcome != :won { strain_meter called }
   claim before strain_meter(strain, _) { strain == game.performance.lion.strain() }
@@ -70,13 +69,13 @@ fn score(game: Game) -> List<Run> {
   [run("Applause {crowd.applause}", gold), run(" ×{crowd.multiplier()}", white)]
 }
 
-fn strain_meter(strain: Strain, palette: ColorSupport) -> List<Run> {
+fn strain_meter(strain: Strain, palette: Palette) -> List<Run> {
   filled = filled_cells(strain)
   [
     run("Strain ", gray),
-    run("█".repeat(filled), cloth_paint(strain, palette)),
+    run("█".repeat(filled), palette.cloth_paint(strain)),
     run("░".repeat(meter_cells - filled), 239),
-    run("{strain}%".pad_start(5), cloth_paint(strain, palette)),
+    run("{strain}%".pad_start(5), palette.cloth_paint(strain)),
   ]
 }
 
@@ -133,7 +132,7 @@ table news_of(outcome: Outcome) -> Str {
 
 // Each hand's keys are on that hand's side. Between them, under the drum, is how the last landing
 // was timed.
-pub fn draw_keys(edit frame: Frame, performance: Performance, palette: ColorSupport) {
+pub fn draw_keys(edit frame: Frame, performance: Performance, palette: Palette) {
   var line: List<Run> = [run("HEAD ", gold)]
   for leap in [Leap.long, :short] { line += key_label(performance, :head, leap, palette) }
   line.push(timing_label(performance))
@@ -143,10 +142,11 @@ pub fn draw_keys(edit frame: Frame, performance: Performance, palette: ColorSupp
   put_line(edit frame, [], line, [run("Q quit", gray)])
 }
 
-fn key_label(performance: Performance, half: Half, leap: Leap, palette: ColorSupport) -> List<Run> {
+fn key_label(performance: Performance, half: Half, leap: Leap, palette: Palette) -> List<Run> {
   key = key_for(half, leap).upper_ascii()
   cap = if hint_for(performance, half) == leap {
-    run(if palette is :plain | :no_color { "[{key}]" } else { " {key} " }, night, gold)
+    (left, right) = palette.lit_key_marks
+    run("{left}{key}{right}", night, gold)
   } else {
     run(" {key} ", white, 238)
   }

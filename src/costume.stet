@@ -1,6 +1,6 @@
 // Paints the lion. It faces left, so that the head is on the side of the hand that works it.
-import colors { ColorSupport }
 import ./lion { Strain, tearing_strain }
+import ./palette { Palette }
 import ./picture { Paint, Picture }
 
 pub type Legs = standing | crouching | leaping
@@ -78,17 +78,6 @@ table tail_sprite(is_wagging: Bool) -> [Str; 4] {
   true  => ["....", "..WW", ".WRRW", "YYWW"]
 }
 
-// The cloth goes from gold to red as it stretches. There's no orange among 16 colors.
-pub table cloth_paint(strain: Strain, palette: ColorSupport) -> Paint {
-  0..=44   | :ansi16 => 11
-  45..=100 | :ansi16 => 9
-  0..=19   | _       => 220
-  20..=44  | _       => 214
-  45..=69  | _       => 208
-  70..=84  | _       => 202
-  85..=100 | _       => 196
-}
-
 // How far the middle of the cloth hangs below a straight line.
 fn sag(strain: Strain) -> F64 {
   slack = F64(tearing_strain - strain) / F64(tearing_strain)
@@ -100,12 +89,12 @@ fn Stance.back(self) -> Int {
   @y - if @legs is :crouching { 8 } else { 9 }
 }
 
-pub fn paint_lion(edit picture: Picture, pose: Pose, palette: ColorSupport) {
+pub fn paint_lion(edit picture: Picture, pose: Pose, palette: Palette) {
   for stance in [pose.tail, pose.head] {
     picture.stamp(stance.x - 3, stance.y - 6, leg_sprite(stance.legs), paint_of)
   }
 
-  paint_cloth(edit picture, pose, cloth_paint(pose.strain, palette))
+  paint_cloth(edit picture, pose, palette.cloth_paint(pose.strain))
   picture.stamp(pose.tail.x + 2, pose.tail.back() - 3, tail_sprite(pose.is_wagging), paint_of)
   paint_head(edit picture, pose)
 }

@@ -1,3 +1,5 @@
+import ./palette { palette_for }
+
 fn pose_at(strain: Strain) -> Pose {
   Pose {
     head: Stance { x: 10, y: 20, legs: :standing },
@@ -9,7 +11,7 @@ fn pose_at(strain: Strain) -> Pose {
 // Returns the row and the paint of the cloth's top edge, halfway between the dancers.
 fn middle_of_cloth(pose: Pose) -> (Int, Paint)? {
   var picture = Picture.new(40, 20)
-  paint_lion(edit picture, pose, :ansi256)
+  paint_lion(edit picture, pose, palette_for(:ansi256))
   for y in 0..picture.height {
     if picture.at(20, y) is some(paint) { return (y, paint) }
   }

@@ -1,5 +1,6 @@
-// Each level's sky and skyline. They're only the backgrounds of cells, so a terminal with no color
-// leaves them out. All but the moon and the sun are dark, so that the dance stays easy to read.
+// Each level's sky and skyline. All but the moon and the sun are dark, so that the dance stays easy
+// to read. They need 256 colors: with 16 the palette leaves them out, and with none they can't be
+// seen, since they're only the backgrounds of cells.
 import ./course { Level }
 import ./picture { Paint }
 

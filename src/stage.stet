@@ -1,11 +1,11 @@
 // Paints a performance from the side. The course runs from right to left, and the view follows the
 // lion's head.
-import colors { ColorSupport }
 import extra/tui { Frame }
 import ./costume { Legs, Pose, Stance, arch, paint_lion, pixels }
 import ./course { Course }
 import ./dancer { Dancer, ticks_per_beat, units_per_slot }
 import ./finale
+import ./palette { Palette }
 import ./performance { Performance }
 import ./picture { Paint, Picture }
 import ./scenery
@@ -64,7 +64,7 @@ fn Camera.y(self, course: Course, slot: Int) -> Int {
   @lowest_pole_y - height * pixels_per_height_step
 }
 
-pub fn draw(edit frame: Frame, performance: Performance, palette: ColorSupport) {
+pub fn draw(edit frame: Frame, performance: Performance, palette: Palette) {
   // The cloth is painted with the strain that decides a tear, until a win lets it go slack.
   claim paint_lion.calls.size == 1
   claim before paint_lion(_, painted, _) {
@@ -94,29 +94,24 @@ pub fn draw(edit frame: Frame, performance: Performance, palette: ColorSupport) 
     paint_feast(edit picture, pose.head, performance.ticks_since_end)
   }
 
-  (rows, scroll) = (frame.rows.ceil_div(zoom), camera.x(0))
-  picture.show(edit frame, zoom, (column, row) => {
-    // Of 16 colors, only black is dark enough to go behind the dance.
-    if palette is :ansi16 { return scenery.night }
-    scenery.paint_at(performance.level, column / zoom, row / zoom, rows, scroll)
-  })
+  if palette.has_scenery {
+    (rows, scroll) = (frame.rows.ceil_div(zoom), camera.x(0))
+    picture.show(edit frame, zoom, (column, row) => {
+      scenery.paint_at(performance.level, column / zoom, row / zoom, rows, scroll)
+    })
+  } else {
+    picture.show(edit frame, zoom, (_, _) => scenery.night)
+  }
 }
 
-// A pole's top, its lit side and its shaded side.
-table pole_paints(palette: ColorSupport) -> (Paint, Paint, Paint) {
-  :ansi16 => (14, 12, 12)
-  else    => (153, 67, 60)
-}
-
-fn paint_poles(edit picture: Picture, camera: Camera, course: Course, palette: ColorSupport) {
-  (top_paint, lit_paint, shaded_paint) = pole_paints(palette)
+fn paint_poles(edit picture: Picture, camera: Camera, course: Course, palette: Palette) {
   for slot in 0..=course.last_pole() {
     if not course.has_pole(slot) { continue }
     x = camera.x(slot * units_per_slot)
     top = camera.y(course, slot)
-    picture.fill(x - 3, top, 6, 1, top_paint)
-    picture.fill(x - 1, top + 1, 1, picture.height - top, lit_paint)
-    picture.fill(x, top + 1, 1, picture.height - top, shaded_paint)
+    picture.fill(x - 3, top, 6, 1, palette.pole_top)
+    picture.fill(x - 1, top + 1, 1, picture.height - top, palette.pole_lit_side)
+    picture.fill(x, top + 1, 1, picture.height - top, palette.pole_shaded_side)
   }
 }
 

@@ -4,6 +4,7 @@ import random
 import ./course { Level, lay_out }
 import ./dancer { Leap }
 import ./helpers { course_of, pixels_of }
+import ./palette { palette_for }
 
 // At level 4 a beat is half a second.
 const tick_time = 5ms
@@ -31,7 +32,7 @@ fn started(gaps: Str) -> Performance {
 // Returns the stage as it looks on a terminal of 80 by 24.
 fn seen(performance: Performance) -> Picture {
   var frame = Frame.new((80, 21))
-  draw(edit frame, performance, :ansi256)
+  draw(edit frame, performance, palette_for(:ansi256))
   pixels_of(frame)
 }
 
@@ -238,7 +239,7 @@ test "a terminal with twice the room shows the same scene, twice as large" {
   var performance = started("=-"), frame = Frame.new((160, 42))
   performance.tap(:head, :long, 0s)
   performance.advance_to(600ms)
-  draw(edit frame, performance, :ansi256)
+  draw(edit frame, performance, palette_for(:ansi256))
   (small, large) = (seen(performance), pixels_of(frame))
   for y in 0..large.height {
     for x in 0..large.width { expect large.at(x, y) == small.at(x / 2, y / 2) }
@@ -250,7 +251,7 @@ fn opening_frame(level: Level) -> Frame {
   draw(
     edit frame,
     Performance.new(:player, course_of("-=-"), level, applause: 0, now: 0s),
-    :ansi256,
+    palette_for(:ansi256),
   )
   frame
 }

@@ -5,6 +5,7 @@ import extra/tui
 import ./captions
 import ./game { Game }
 import ./keys
+import ./palette { palette_for }
 import ./stage
 
 const frame_interval = 25ms
@@ -16,7 +17,8 @@ pub fn play(edit game: Game) {
   ui.on_event(event => handle(edit game, event))
 }
 
-pub fn draw(game: Game, palette: ColorSupport) {
+pub fn draw(game: Game, support: ColorSupport) {
+  palette = palette_for(support)
   ui.canvas(height: :fixed(1), (edit frame) => captions.draw_status(edit frame, game, palette))
   ui.canvas(height: :fixed(1), (edit frame) => captions.draw_message(edit frame, game))
   ui.canvas((edit frame) => {

@@ -56,7 +56,7 @@ test "the stage on the screen is that of the dance as it is now" {
   for typed in [" ", "f", "", "j", "", "d", "", ""] {
     player.press(typed, then: 330ms)
     var frame = tui.Frame.new((80, 21))
-    stage.draw(edit frame, player.game.performance, :ansi256)
+    stage.draw(edit frame, player.game.performance, palette_for(:ansi256))
     (screen, scene) = (pixels_of(player.frame()), pixels_of(frame))
 
     // The corner has the tail's place, and after a loss, the counts and the keys that rehearse.

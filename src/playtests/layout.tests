@@ -1,9 +1,10 @@
 // The text fits and hides nothing at 80 by 24, and no size of screen crashes the game.
 import extra/tui
+import ../helpers { pixels_of }
 import ../lion { Half }
+import ../palette { palette_for }
 import ../picture { Paint }
 import ../stage
-import ../helpers { pixels_of }
 import ./player { Player }
 import ./script { beat }
 
@@ -14,7 +15,7 @@ const keys_to_try: [Str] = [" ", "d", "f", "j", "k", "fj", "dj", "r", "1", "8", 
 
 fn Player.expect_nothing_hidden(edit self) {
   var frame = tui.Frame.new((80, 21))
-  stage.draw(edit frame, @game.performance, :ansi256)
+  stage.draw(edit frame, @game.performance, palette_for(:ansi256))
   (screen, scene) = (pixels_of(@frame()), pixels_of(frame))
   for y in 0..scene.height {
     for x in 0..scene.width {
