@@ -5,6 +5,7 @@ import extra/tui
 import ./captions
 import ./game { Game }
 import ./keys
+import ./overlays
 import ./palette { palette_for }
 import ./stage
 
@@ -23,8 +24,7 @@ pub fn draw(game: Game, support: ColorSupport) {
   ui.canvas(height: :fixed(1), (edit frame) => captions.draw_message(edit frame, game))
   ui.canvas((edit frame) => {
     stage.draw(edit frame, game.performance, palette)
-    captions.draw_too_soon(edit frame, game.performance)
-    captions.draw_corner(edit frame, game)
+    overlays.draw(edit frame, game)
   })
 
   ui.canvas(
