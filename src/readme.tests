@@ -20,15 +20,13 @@ pub fn readme_allows(lion: Lion, delay: Int) -> Bool {
 
 const page: [u8] = embed "../README.md"
 
-const why_it_must_match = """
-  README.md's advice for a wide gap isn't what was tested, so it may not be safe. Copy it to
-  tested_advice, and make readme_allows say the same. Then the tests will try it at every wide gap.
-  """
-
-test "README.md's advice for a wide gap is the advice that the tests follow" {
+test "README.md's advice for a wide gap must match tested_advice, or it may not be safe" {
   text = page.utf8_lossy()
   (_, rest) = text.cut_text("<!-- tested advice -->")
   marked = rest else panic("README.md has lost the mark before its advice for a wide gap")
   (advice, _) = marked.cut_text("<!-- end of tested advice -->")
-  if advice.words().list() != tested_advice.words().list() { panic("{why_it_must_match}") }
+
+  // If this fails, copy the new advice to `tested_advice`, and make `readme_allows` say the same.
+  // coach.tests will then try it at every wide gap.
+  expect advice.words().list().join(" ") == tested_advice.words().list().join(" ")
 }
