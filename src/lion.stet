@@ -101,26 +101,22 @@ pub fn Lion.verdict(self, half: Half) -> Verdict {
   if @dancer(half).is_ready() { :counts } else { :too_soon }
 }
 
-pub fn Lion.tap(edit self, half: Half, leap: Leap) {
+// A leap is timed from its tap, unless that was too soon and its partner has made it count. Then
+// it's timed from the dancer's landing.
+pub type TimedFrom = tap | landing
+
+pub fn Lion.tap(edit self, half: Half, leap: Leap, timed_from: TimedFrom = :tap) {
   claim if old @outcome is not none { identical(self, old self) }
 
-  if @outcome is not none or @is_bound_for_lettuce(half) { return }
-  match half {
-    :head => @head.tap(leap)
-    :tail => @tail.tap(leap)
-  }
-
-  @outcome = judge(@course, @head, @tail)
-}
-
-// Makes a tap count that was too soon.
-pub fn Lion.tap_on_landing(edit self, half: Half, leap: Leap) {
-  claim if old @outcome is not none { identical(self, old self) }
+  // A tap leaves the other dancer alone, and nothing stretches or ends until time passes.
+  claim @dancer(half.other()) == (old self).dancer(half.other())
+  claim @span() == (old self).span() and @outcome == old @outcome
 
   if @outcome is not none or @is_bound_for_lettuce(half) { return }
-  match half {
-    :head => @head.tap_on_landing(leap)
-    :tail => @tail.tap_on_landing(leap)
+  edit tapped = if half is :head { @head } else { @tail }
+  match timed_from {
+    :tap => tapped.tap(leap)
+    :landing => tapped.tap_on_landing(leap)
   }
 
   @outcome = judge(@course, @head, @tail)
@@ -201,21 +197,4 @@ pub proof fn feet_are_on_poles(lion: Lion) {
   claim if lion.outcome == :won {
     lion.head.slot == lion.course.lettuce() and lion.tail.slot == lion.course.last_pole()
   }
-}
-
-// Two taps in one tick do to each dancer just what that dancer's tap would do alone, in either
-// order. A performance then brings along one that was too soon.
-pub fn both_taps_count(lion: Lion, head_leap: Leap, tail_leap: Leap) -> Bool {
-  require lion.outcome is none and lion.head.slot != lion.course.lettuce()
-  claim result
-
-  var head = lion.head, tail = lion.tail, head_first = lion, tail_first = lion
-  head.tap(head_leap)
-  tail.tap(tail_leap)
-  head_first.tap(:head, head_leap)
-  head_first.tap(:tail, tail_leap)
-  tail_first.tap(:tail, tail_leap)
-  tail_first.tap(:head, head_leap)
-  (head_first.head, head_first.tail) == (head, tail)
-    and (tail_first.head, tail_first.tail) == (head, tail)
 }

@@ -119,7 +119,7 @@ pub fn Performance.tap(edit self, half: Half, leap: Leap, now: Duration) {
   if @lone_tap is some(first) and first.half != half and now - first.at <= pair_window {
     @lone_tap = none
     if brought_along(first, tap) is some(kept) {
-      @lion.tap_on_landing(kept.half, kept.leap)
+      @lion.tap(kept.half, kept.leap, timed_from: :landing)
       @ignored_ticks[Int(kept.half)] = none
     }
   } else {
