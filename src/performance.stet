@@ -119,17 +119,17 @@ pub fn Performance.tap(edit self, half: Half, leap: Leap, now: Duration) {
   @advance_to(now)
   if @lion.outcome is not none { return }
   tap = Tap { half, leap, at: now, verdict: @lion.verdict(half) }
-  @lion.tap(half, leap)
-  if tap.verdict is not :counts { @ignored_ticks[Int(half)] = @tick }
-  if @lone_tap is some(first) and first.half != half and now - first.at <= pair_window {
-    @lone_tap = none
-    if brought_along(first, tap) is some(kept) {
-      @lion.tap(kept.half, kept.leap, timed_from: :landing)
-      @ignored_ticks[Int(kept.half)] = none
-    }
-  } else {
-    @lone_tap = tap
-  }
+  kept = if pair_up(edit @lone_tap, tap) is some(first) { brought_along(first, tap) } else { none }
+  move_dancers(edit @lion, tap, kept)
+  note_ignored(edit @ignored_ticks, @tick, tap, kept)
+}
+
+// Returns the tap that this one makes a pair with. If there's none, this one waits for a partner.
+fn pair_up(edit lone_tap: Tap?, tap: Tap) -> Tap? {
+  first = try replace(edit lone_tap, tap)
+  if first.half == tap.half or tap.at - first.at > pair_window { return none }
+  lone_tap = none
+  first
 }
 
 // Returns the tap of this pair that was too soon, if its partner counts.
@@ -139,6 +139,18 @@ fn brought_along(first: Tap, second: Tap) -> Tap? {
     (:counts, :too_soon) => second
     else => none
   }
+}
+
+// `kept` is a tap that was too soon and now counts. It may be this tap, or its partner.
+fn move_dancers(edit lion: Lion, tap: Tap, kept: Tap?) {
+  lion.tap(tap.half, tap.leap)
+  if kept is some(Tap { half, leap, .. }) { lion.tap(half, leap, timed_from: :landing) }
+}
+
+// A tap that doesn't count is called too soon, until its partner makes it count.
+fn note_ignored(edit ignored_ticks: [Size?; 2], tick: Size, tap: Tap, kept: Tap?) {
+  if tap.verdict is not :counts { ignored_ticks[Int(tap.half)] = tick }
+  if kept is some(Tap { half, .. }) { ignored_ticks[Int(half)] = none }
 }
 
 // Says whether this hand should be told that a tap was ignored.
