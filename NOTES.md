@@ -54,8 +54,7 @@ None.
 
 ### The drum and the applause
 - The drum swells on the beat, and shrinks as soon as a landing would be late.
-- There's no time limit. Ctrl-Z stops the drum from the moment that it's pressed until the game is
-  resumed.
+- Ctrl-Z stops the drum from the moment that it's pressed until the game is resumed.
 - A landing is on the beat within 18% of a beat either way. Otherwise it's late for the first half of
   a beat, and early for the second. The head's leap to the lettuce ends in a landing too.
 - A landing on the beat earns 10 for a short leap and 25 for a long one, times a multiplier that rises

@@ -1,34 +1,41 @@
 # Lion Dance on Poles
 
-A timing game for the terminal. Two dancers share one lion costume, and you are both of them. Leap
-from pole to pole in time with the drum, and take the lettuce that hangs beyond the last one.
+This is a timing game for the terminal. Two dancers share one lion costume, and you are both of them:
+your left hand is the head, and your right hand is the tail. You leap from pole to pole in time with a
+drum, and try to reach the lettuce that hangs beyond the last pole without falling or tearing the cloth.
+
+## Building and starting it
+
+The game is written in Stet. Build it in this folder, and start it in a terminal of 80 by 24 or larger.
 
     stet build
     tmp/main             # new courses each time
     tmp/main --seed 7    # the same courses each time
 
-It's made for a terminal of 80 by 24 or larger, with 256 colors. With 16, as under `TERM=xterm`, or
-with none, it leaves out the skies and skylines. With none, as under `NO_COLOR`, a lit key is in
-brackets, like `[F]`.
-
-If your terminal falls behind, as on a slow connection, the drum keeps its time and each key is still
-timed when it arrives. The picture skips to the present as soon as the terminal can take it.
+The title screen shows a demonstration. Space or Enter starts a *run*, and Q quits at any time.
 
 ## How to play
+
+Each tap launches one leap by one dancer. The lion faces left, so each half is on its own hand's side.
 
 | | Short leap: one gap, one beat | Long leap: a wide gap, two beats |
 |-|-|-|
 | Head, left hand | F | D |
 | Tail, right hand | J | K |
 
-Space or Enter starts, and Q quits. The lion faces left, so each half is on its own hand's side.
-
-- **Tap as the two sparks reach the drum,** and you'll land on the beat. That earns applause, and a
-  streak multiplies it.
-- **Tap, and don't hold.** Each repeat of a held key is another tap, since a terminal can't tell them
-  apart.
+- **You win a course by taking the lettuce,** which is a long leap from the last pole. The head hangs
+  from it until the tail stands on that pole. Space or Enter then leads on to the next level, which has
+  a longer, faster course and its own scenery.
+- **A tear or a fall ends the run.** A dancer who leaps where there's no pole falls.
 - **Keep the dancers one or two gaps apart.** The cloth tears at two and a half, which the meter
   shows as 100%. At under half a gap, the tail trips over the head.
+- **Tap as the two sparks reach the drum,** and you'll land on the beat. That earns applause, and a
+  streak multiplies it. There's no time limit, so you can always wait for a later beat.
+- **Win on the beat for the red envelope,** which adds 100 applause times the level, whatever your
+  streak. The landing that wins is the head's on the lettuce, or the tail's on the last pole if that
+  comes later. If it's early or late you still win, with no envelope.
+- **Tap, and don't hold.** Each repeat of a held key is another tap, since a terminal can't tell them
+  apart.
 
 <!-- The tests follow the next paragraph, and fail if it changes. Edit src/readme.tests to match. -->
 <!-- tested advice -->
@@ -37,32 +44,8 @@ most 190 ms apart. Do that for the head's leap over it, and again for the tail's
 wide gap, and for the leap to the lettuce.
 <!-- end of tested advice -->
 
-- **If the head goes first, the tail can't wait for it to land.** From a stand one narrow gap apart,
-  the tail has a beat to follow. But there are two places where that fails:
-  - **The tail has under half a beat when the lion is astride a wide gap,** as it is where two wide
-    gaps follow each other.
-  - **The tail must wait while it's high over a wide gap,** as it is when the head comes to another
-    just one narrow gap later. By itself, its tap is too soon until the last half beat of its leap.
-- **Taps that you make together count together, where "together" means a pair.** Two taps in a row
-  are a *pair* if they're from different hands, at most 190 ms apart, and the first isn't in a pair
-  already. A tap is *too soon* if its dancer has more than half a beat still to fly, and no tap
-  waiting. It's ignored, unless it's in a pair with a tap that counts. Then its dancer takes off on
-  landing, for a full one or two beats.
-- **Any tap just before yours can take your partner, even one that the course needed.** On level 1,
-  tap F on beat 1, J on 1.8, F on 2 and J on 2.05. The second F pairs with the J before it, so the
-  last J has no partner, and is too soon. A spare tap can take a partner in the same way.
-- **A dancer has one tap waiting at most,** and ignores any more. A head that's bound for the lettuce
-  ignores all taps.
-- **An ignored tap costs nothing else.** The screen says "too soon" above that hand's keys for a
-  beat, except for a head that's bound for the lettuce.
-- **The lettuce is a long leap from the last pole.** Taking it leads to a longer, faster course. A
-  tear or a fall ends the run.
-- **Win on the beat for the red envelope,** which adds 100 applause times the level, whatever your
-  streak. The landing that wins is the head's on the lettuce, or the tail's on the last pole if that
-  comes later. If it's early or late you still win, with no envelope.
-
-On the first level, the keys that you need light up as soon as you can press them. Each level has its
-own scenery.
+On the first level, the keys that you need light up in the bottom line as soon as you can press them,
+and a coach gives advice in the line under the meter.
 
 The top left of the stage shows the tail's *place*, as in "Pole 6 of 16". That's the last pole that it
 safely landed on or began on. When a dance ends, it also shows how many of each hand's landings were
@@ -89,9 +72,43 @@ after the lettuce, the mark is pole 1. A tear or a fall moves it to two poles be
 but never back, and R finds it in the same way. The speed is kept for later rehearsals, and runs are
 always at full tempo.
 
+## The fine print on taps
+
+You can win without any of this. It matters when you tap before both dancers have landed, or let one
+hand go well ahead of the other.
+
+- **A tap in the last half beat of a leap waits for the landing.** Its own leap still ends one or two
+  beats after the tap.
+- **Taps that you make together count together, where "together" means a pair.** Two taps in a row
+  are a *pair* if they're from different hands, at most 190 ms apart, and the first isn't in a pair
+  already. A tap is *too soon* if its dancer has more than half a beat still to fly, and no tap
+  waiting. It's ignored, unless it's in a pair with a tap that counts. Then its dancer takes off on
+  landing, for a full one or two beats.
+- **Any tap just before yours can take your partner, even one that the course needed.** On level 1,
+  tap F on beat 1, J on 1.8, F on 2 and J on 2.05. The second F pairs with the J before it, so the
+  last J has no partner, and is too soon. A spare tap can take a partner in the same way.
+- **A dancer has one tap waiting at most,** and ignores any more. A head that's bound for the lettuce
+  ignores all taps.
+- **An ignored tap costs nothing else.** The screen says "too soon" above that hand's keys for a
+  beat, except for a head that's bound for the lettuce.
+- **If the head goes first, the tail can't wait for it to land.** From a stand one narrow gap apart,
+  the tail has a beat to follow. But there are two places where that fails:
+  - **The tail has under half a beat when the lion is astride a wide gap,** as it is where two wide
+    gaps follow each other.
+  - **The tail must wait while it's high over a wide gap,** as it is when the head comes to another
+    just one narrow gap later. By itself, its tap is too soon until the last half beat of its leap.
+
+## Terminals
+
+The game is made for 256 colors. With 16, as under `TERM=xterm`, or with none, it leaves out the skies
+and skylines. With none, as under `NO_COLOR`, a lit key is in brackets, like `[F]`.
+
+If your terminal falls behind, as on a slow connection, the drum keeps its time and each key is still
+timed when it arrives. The picture skips to the present as soon as the terminal can take it.
+
 ## What's proved
 
-All of the proofs share two gaps:
+`stet prove` checks that the rules below hold for every input. All of the proofs share two gaps:
 
 - **They begin when the game handles a key,** and their times are measured from then. That every key
   gets that far as soon as it arrives, even on a slow terminal, is only tested.
@@ -157,6 +174,8 @@ overflow or a bad index that the compiler can't rule out is checked at run time.
 
 ## What's only tested
 
+`stet test --scripts` tries these on chosen and random inputs.
+
 - **The drawing.** Tests read the pixels of an 80 by 24 screen back, and compare them with the dance:
   the poles are the course's, the dancers stand on them, the cloth reddens and parts with the strain,
   the lettuce hangs a long leap from the last pole, and a tap on the drum's pulse is applauded. A
@@ -178,11 +197,20 @@ overflow or a bad index that the compiler can't rule out is checked at run time.
 
 | Files | What they have |
 |-|-|
-| course, dancer, lion | The poles, one dancer's leaps, and the tears, falls and wins of the pair |
+| course, dancer, lion | The poles, one dancer's leaps, and the tears, falls and wins of the two together |
 | teacher | The dancer who gives the demonstration, and the proof that a course can be crossed |
 | crowd, performance | Applause, envelopes and counts, real time and tempo, and pairs of taps |
+| specs/ | The terms of performance's claims, with a file each for time, taps, applause and counts |
 | rehearsal, game | Marks and speeds, and what leads from one course or attempt to the next |
 | promises | Proofs about several taps and frames in a row, as a player makes them |
+| coach | Which keys are lit, and which advice is given |
 | picture, costume, street, scenery, finale, stage | Pixels, and the scene that's painted with them |
-| coach, captions, keys, view, main | The text, the keyboard and the terminal |
+| palette | All that's drawn differently with 16 colors or none |
+| lettering, captions, overlays | Colored text, the lines above and below the stage, and the text over it |
+| keys, view, main | The keyboard, the whole screen and the terminal |
 | outbox | What keeps a slow terminal from holding up the keys and the drum |
+| playtests/ | Tests that press keys and read the screen, a file for each topic, and the player and scripts that they share |
+| helpers.tests, readme.tests | Helpers that several tests share, and what ties this page to the tests |
+
+A module's own tests are beside it, in a .tests file of the same name. The script test/run.stet plays
+the built program on a real terminal.
