@@ -51,6 +51,31 @@ The top left of the stage shows the tail's *place*, as in "Pole 6 of 16". That's
 safely landed on or began on. When a dance ends, it also shows how many of each hand's landings were
 early, on the beat and late.
 
+## A first dance
+
+Start the game with `tmp/main --seed 7`, and press the keys in this table from the top down. F+J means
+both keys at once. Let both dancers land after each press, and take as long as you like. The last two
+columns have what the screen says when you've finished that row.
+
+<!-- src/readme.tests plays this table, and fails if the screen says anything else. -->
+<!-- tested dance -->
+| Press | Times | The place | The line under the meter |
+|-|-|-|-|
+| Space | 1 | Pole 1 of 16 | Tap the lit keys on the drumbeat, together or the head first. |
+| F+J | 5 | Pole 6 of 16 | Wide gap! Leap long, and bring the tail within a beat. |
+| D+J | 1 | Pole 7 of 16 | The tail has a wide gap to cross. When both keys light, tap them at once. |
+| F+K | 1 | Pole 8 of 16 | Tap the lit keys on the drumbeat, together or the head first. |
+| F+J | 4 | Pole 12 of 16 | Wide gap! Leap long, and bring the tail within a beat. |
+| D+J | 1 | Pole 13 of 16 | The tail has a wide gap to cross. When both keys light, tap them at once. |
+| F+K | 1 | Pole 14 of 16 | Tap the lit keys on the drumbeat, together or the head first. |
+| F+J | 1 | Pole 15 of 16 | Wide gap! Leap long, and bring the tail within a beat. |
+| D+J | 1 | Pole 16 of 16 | The lion has the lettuce! |
+<!-- end of tested dance -->
+
+That last line goes on with "Red envelope: +100" if you won on the beat, and otherwise with "Good
+fortune to all!" Press Space for level 2, where no keys light, or Q to quit. If you fall on the way,
+quit and start again, since a new run has a new course.
+
 ## Rehearsals
 
 A rehearsal lets you try one course again and again, with the first level's lit keys and advice. It
@@ -189,7 +214,7 @@ overflow or a bad index that the compiler can't rule out is checked at run time.
 - **The tempo, the levels and the coaching,** including that the lit keys win a first course or any
   rehearsal at any pace, with the hands up to 60 ms apart. Throughout random, clumsy dances, meeting
   any deadline that the coach gives keeps the cloth whole, and this page's advice crosses each wide
-  gap.
+  gap. The first dance above is played from its table, on the beat and off it.
 - **The terminal:** reading keys, quitting, signals and putting the screen back. Random keys end in the
   same screen on a slow or stalled terminal as with none, and frames don't pile up during a stall.
 
