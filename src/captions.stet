@@ -1,7 +1,7 @@
 // The lines of text above and below the stage.
 import extra/tui { Frame }
 import ./coach { advice, hint_for }
-import ./crowd { Crowd, Tally, timing_at }
+import ./crowd { timing_at }
 import ./dancer { Leap, ticks_per_beat }
 import ./game { Game }
 import ./keys { key_for }
@@ -9,7 +9,6 @@ import ./lettering { Phrase, colored, gold, gray, green, red, style_of, white }
 import ./lion { Half, Lion, Outcome, Strain, tearing_strain }
 import ./palette { Palette }
 import ./performance { Performance }
-import ./rehearsal { Request }
 import ./scenery { night }
 
 const meter_cells = 16

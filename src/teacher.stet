@@ -1,6 +1,6 @@
 // A dancer who makes no mistakes. It's the proof that every course can be crossed.
 import ./course { Course, pole_after }
-import ./dancer { Leap, is_unhurried, units_per_slot }
+import ./dancer { is_unhurried, units_per_slot }
 import ./lion { Half, Lion }
 
 // Whenever both dancers are standing, each leaps to its next pole.

@@ -1,6 +1,6 @@
 import random
 import ./course { Level, lay_out }
-import ./dancer { ticks_per_beat }
+import ./dancer { Leap, ticks_per_beat }
 import ./helpers { course_of }
 
 expect cross(course_of(each("", "-", "=", "===", "-=-==--"))).outcome == :won
