@@ -63,7 +63,7 @@ None.
 - A landing at the very moment of a tear or a fall earns nothing, isn't counted, and doesn't move the
   tail's place.
 - In a run, the red envelope carries over with the rest of the applause, and counts toward Best. Its
-  line stays until the player moves on, and a win with none says "Good fortune to all!" in its place.
+  line stays until the player moves on.
 - Best is kept until the program ends. Nothing is saved.
 
 ### The coach
